@@ -2,3 +2,10 @@
 // values, rhythms or seasons, and scramble everything else.
 
 pub module
+
+import ./core/series
+
+pub type Place = series.Place
+
+pub type Series = series.Series
+pub type BadSeries = series.BadSeries

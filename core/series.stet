@@ -1,0 +1,155 @@
+// A checked time series, whose channels are sorted into groups that are scrambled together.
+
+pub type BadSeries =
+  | no_channels
+  | too_short
+  | different_length(Int)
+  | not_finite(Int, Int)
+  | no_such_channel(Int)
+  | linked_twice(Int)
+
+pub BadSeries is Shown {
+  fn text(self) -> Text {
+    match self {
+      :no_channels => "a series needs at least one channel"
+      :too_short => "a series needs at least two samples"
+      :different_length(channel) => "channel {channel} isn't as long as channel 0"
+      :not_finite(channel, at) => "sample {at} of channel {channel} isn't a finite number"
+      :no_such_channel(channel) => "a link names channel {channel}, which doesn't exist"
+      :linked_twice(channel) => "channel {channel} is named twice in the links"
+    }
+  }
+}
+
+// Says that a channel is number `member` of the group numbered `group`.
+pub data Place { group: Size, member: Size }
+
+// Each group lists channels that are linked. A channel that isn't linked has a group of its own.
+pub type Series {
+  pub readonly channels: List<List<F64>>,
+  pub readonly length: Size,
+  pub readonly groups: List<List<Int>>,
+  pub readonly places: List<Place>,
+}
+  claim @length >= 2 and every values in @channels { values.size == @length }
+  claim every group in @groups {
+    every channel in group { 0 <= channel < @channels.size }
+  }
+  claim @places.size == @channels.size and are_places_in(@places, @groups)
+
+// Makes a series of one channel.
+pub fn Series.of(take values: List<F64>) -> Series fails BadSeries {
+  claim if succeeds {
+    result.channels.size == 1 and identical(result.channels[0], old values)
+  }
+
+  Series.new([values])
+}
+
+// Makes a series of several channels, which were sampled together at even intervals. Each item of
+// `linked` lists the numbers of some channels that are to receive the same shifts.
+pub fn Series.new(take channels: List<List<F64>>, linked: [List<Int>] = []) -> Series
+    fails BadSeries {
+  claim if succeeds { identical(result.channels, old channels) }
+  claim if succeeds {
+    every link in linked {
+      every a in link {
+        every b in link { result.are_linked(a, b) }
+      }
+    }
+  }
+
+  length = common_length(channels)
+  declared = declared_places(linked, channels.size)
+  var groups = copy linked, places = List<Place>()
+  for channel, place in declared {
+    invariant places.size == channel and are_places_in(places, groups)
+    invariant groups.size >= linked.size and every g in 0..linked.size { groups[g] == linked[g] }
+    invariant every group in groups {
+      every member in group { 0 <= member < channels.size }
+    }
+
+    invariant every done in 0..channel {
+      if declared[done] is some(known) { places[done] == known }
+    }
+
+    if place is some(known) {
+      places.push(known)
+    } else {
+      places.push(Place { group: groups.size, member: 0 })
+      groups.push([channel])
+    }
+  }
+
+  Series { channels, length, groups, places }
+}
+
+// Checks the samples, and returns how many each channel has.
+fn common_length(channels: [List<F64>]) -> Size fails BadSeries {
+  claim if succeeds {
+    result >= 2 and every values in channels { values.size == result }
+  }
+
+  first = channels.first() else fail :no_channels
+  for channel, values in channels {
+    if values.size != first.size { fail :different_length(channel) }
+    if values.find_where(x => not x.is_finite()) is some(at) { fail :not_finite(channel, at) }
+  }
+
+  if first.size < 2 { fail :too_short }
+  first.size
+}
+
+// Returns where each channel is in `linked`, or none for one that isn't there.
+fn declared_places(linked: [List<Int>], channel_count: Size) -> List<Place?> fails BadSeries {
+  claim if succeeds { result.size == channel_count and are_sound(result, linked) }
+  claim if succeeds {
+    every group, link in linked { is_placed(link, group, result) }
+  }
+
+  var places = List<Place?>.filled(channel_count, none)
+  for group, link in linked {
+    invariant places.size == channel_count and are_sound(places, linked)
+    invariant every done in 0..group { is_placed(linked[done], done, places) }
+
+    for member, channel in link {
+      invariant places.size == channel_count and are_sound(places, linked)
+      invariant every done in 0..group { is_placed(linked[done], done, places) }
+      invariant is_placed(link[..member], group, places)
+
+      if not (0 <= channel < channel_count) { fail :no_such_channel(channel) }
+
+      // A repeat would count twice when the group's rhythms are matched.
+      if places[channel] is not none { fail :linked_twice(channel) }
+      places[channel] = Place { group, member }
+    }
+  }
+
+  places
+}
+
+pub spec fn Series.are_linked(self, a: Int, b: Int) -> Bool {
+  0 <= a < @places.size and 0 <= b < @places.size and @places[a].group == @places[b].group
+}
+
+spec fn is_place_of(place: Place, channel: Int, groups: [List<Int>]) -> Bool {
+  place.group < groups.size
+    and place.member < groups[place.group].size
+    and groups[place.group][place.member] == channel
+}
+
+spec fn are_places_in(places: [Place], groups: [List<Int>]) -> Bool {
+  every channel, place in places { is_place_of(place, channel, groups) }
+}
+
+spec fn are_sound(declared: [Place?], linked: [List<Int>]) -> Bool {
+  every channel, place in declared {
+    if place is some(known) { is_place_of(known, channel, linked) }
+  }
+}
+
+spec fn is_placed(link: [Int], group: Int, declared: [Place?]) -> Bool {
+  every channel in link {
+    0 <= channel < declared.size and declared[channel] is some(place) and place.group == group
+  }
+}
