@@ -3,9 +3,89 @@
 
 pub module
 
-import ./core/series
+import random { Rng }
+import ./core/group { Group, Scrambled, is_kept }
+import ./core/keep as keeping
+import ./core/series as checked
 
-pub type Place = series.Place
+pub type Series = checked.Series
+pub type Place = checked.Place
+pub type BadSeries = checked.BadSeries
+pub type Keep = keeping.Keep
+pub type BadKeep = keeping.BadKeep
+pub type Change = group.Change
 
-pub type Series = series.Series
-pub type BadSeries = series.BadSeries
+pub data Batch { surrogates: List<Surrogate> }
+
+// Its channels are in the same order as the series' own.
+pub data Surrogate { channels: List<Channel> }
+
+pub data Channel { values: List<F64>, change: Change }
+
+// Makes `count` surrogates. Calls that share an Rng give the same ones as a single larger call, so
+// a batch that's too big for memory can be made in parts.
+pub fn make(series: Series, keep: Keep, count: Size, edit rng: Rng) -> Batch fails BadKeep {
+  claim succeeds == keep.fits(series.length)
+  claim if succeeds {
+    result.surrogates.size == count
+      and every surrogate in result.surrogates { surrogate.stands_in_for(series, keep) }
+  }
+
+  keep.check(series.length)
+  groups = series.groups.map(
+    members => Group.new(members.map(channel => series.channels[channel]), series.length)
+  )
+
+  var surrogates = List<Surrogate>()
+  for made in 0..count {
+    invariant surrogates.size == made
+    invariant every surrogate in surrogates { surrogate.stands_in_for(series, keep) }
+
+    surrogates.push(make_one(series, groups, keep, edit rng))
+  }
+
+  Batch { surrogates }
+}
+
+fn make_one(series: Series, groups: [Group], keep: Keep, edit rng: Rng) -> Surrogate {
+  proved require keep.fits(series.length) and are_groups_of(groups, series)
+
+  claim result.stands_in_for(series, keep)
+
+  var parts = List<Scrambled>()
+  for at, linked in groups {
+    invariant parts.size == at
+    invariant every done, part in parts { part.is_made_from(groups[done].channels, keep) }
+
+    parts.push(linked.scrambled(keep, edit rng))
+  }
+
+  Surrogate { channels: series.places.map(place => channel_of(parts[place.group], place.member)) }
+}
+
+fn channel_of(part: Scrambled, member: Size) -> Channel {
+  Channel { values: part.channels[member], change: part.change }
+}
+
+// Each channel keeps what was asked, and linked channels were changed in the same way.
+pub spec fn Surrogate.stands_in_for(self, series: Series, keep: Keep) -> Bool {
+  @channels.size == series.channels.size
+    and (every at, channel in @channels {
+      is_kept(keep, series.channels[at], channel.values, channel.change)
+    })
+    and every a, first in @channels {
+      every b, second in @channels {
+        if series.are_linked(a, b) { identical(first.change, second.change) }
+      }
+    }
+}
+
+spec fn are_groups_of(groups: [Group], series: Series) -> Bool {
+  groups.size == series.groups.size and every at, members in series.groups {
+    groups[at].length == series.length
+      and groups[at].channels.size == members.size
+      and every member, channel in members {
+        identical(groups[at].channels[member], series.channels[channel])
+      }
+  }
+}

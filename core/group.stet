@@ -1,0 +1,54 @@
+// Scrambles one group of linked channels. Each random choice is made once, for the whole group.
+
+import random { Rng }
+import ./keep { Keep }
+import ./shifts
+
+// What was done to a channel.
+pub type Change =
+  // Each sample moved this many places later, in a circle.
+  | shifted(Int)
+
+pub type Group { pub readonly channels: List<List<F64>>, pub readonly length: Size }
+  claim every values in @channels { values.size == @length }
+
+pub data Scrambled { channels: List<List<F64>>, change: Change }
+
+pub fn Group.new(take channels: List<List<F64>>, length: Size) -> Group {
+  proved require every values in channels { values.size == length }
+
+  claim identical(result.channels, old channels) and result.length == length
+
+  Group { channels, length }
+}
+
+pub fn Group.scrambled(self, keep: Keep, edit rng: Rng) -> Scrambled {
+  proved require keep.fits(@length)
+
+  claim result.is_made_from(@channels, keep)
+
+  match keep {
+    :sequence(min_shift) => @shifted(shifts.random_shift(@length, min_shift, edit rng))
+  }
+}
+
+fn Group.shifted(self, shift: Int) -> Scrambled {
+  Scrambled {
+    channels: @channels.map(values => shifts.shifted(values, shift)),
+    change: :shifted(shift),
+  }
+}
+
+pub spec fn Scrambled.is_made_from(self, originals: [List<F64>], keep: Keep) -> Bool {
+  @channels.size == originals.size
+    and every member, values in @channels { is_kept(keep, originals[member], values, @change) }
+}
+
+// Whether `after` keeps what was asked of `before`, and `change` says truly how it was made.
+pub spec fn is_kept(keep: Keep, before: [F64], after: [F64], change: Change) -> Bool {
+  is_permutation(after, before) and match keep {
+    :sequence(min_shift) => change is :shifted(shift)
+      and min_shift <= shift <= before.size - min_shift
+      and shifts.is_shifted(after, before, shift)
+  }
+}

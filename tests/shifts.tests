@@ -1,0 +1,34 @@
+import random
+import surrogates { Series }
+import ./samples { ramp, stand_ins }
+
+test "a shift moves each sample later, and wraps the last ones round" {
+  for channel in stand_ins(ramp(7), :sequence(1), 30) {
+    :shifted(shift) = channel.change
+    for at in 0..7 { expect channel.values[(at + shift) % 7] == F64(at) }
+  }
+}
+
+test "every shift that's far enough from both ends is about as likely" {
+  firsts = stand_ins(ramp(10), :sequence(3), 1000).map(channel => channel.values[0])
+  for first in 0..10 {
+    times = firsts.count(x => x == F64(first))
+    expect if 3 <= first <= 7 { 150 < times < 250 } else { times == 0 }
+  }
+}
+
+test "a least shift that can't be met is refused" {
+  min_shift = each(Int.min_value(), -1, 0, 4, Int.max_value())
+  expect stand_ins(ramp(7), :sequence(min_shift), 1) fails surrogates.BadKeep.min_shift_out_of_range
+  expect stand_ins(ramp(2), :sequence(1), 1)[0].values == [1.0, 0.0]
+}
+
+test "linked channels move together, and the others don't" {
+  series = Series.new(List.filled(4, ramp(1000)), linked: [[3, 0]])
+  var rng = random.new(1)
+  for surrogate in surrogates.make(series, :sequence(1), 5, edit rng).surrogates {
+    firsts = surrogate.channels.map(channel => channel.values[0])
+    expect firsts[0] == firsts[3]
+    expect firsts[0] != firsts[1] and firsts[0] != firsts[2] and firsts[1] != firsts[2]
+  }
+}
