@@ -1,6 +1,7 @@
 // Scrambles one group of linked channels. Each random choice is made once, for the whole group.
 
 import random { Rng }
+import ./cycles
 import ./keep { Keep }
 import ./shifts
 
@@ -8,6 +9,8 @@ import ./shifts
 pub type Change =
   // Each sample moved this many places later, in a circle.
   | shifted(Int)
+  // The cycles, counted from 0, now come in this order.
+  | reordered(List<Int>)
 
 pub type Group { pub readonly channels: List<List<F64>>, pub readonly length: Size }
   claim every values in @channels { values.size == @length }
@@ -29,6 +32,7 @@ pub fn Group.scrambled(self, keep: Keep, edit rng: Rng) -> Scrambled {
 
   match keep {
     :sequence(min_shift) => @shifted(shifts.random_shift(@length, min_shift, edit rng))
+    :cycles(boundaries) => @shuffled(boundaries, edit rng)
   }
 }
 
@@ -36,6 +40,16 @@ fn Group.shifted(self, shift: Int) -> Scrambled {
   Scrambled {
     channels: @channels.map(values => shifts.shifted(values, shift)),
     change: :shifted(shift),
+  }
+}
+
+fn Group.shuffled(self, boundaries: [Int], edit rng: Rng) -> Scrambled {
+  proved require cycles.are_boundaries(boundaries, @length)
+
+  order = cycles.random_order(boundaries.size - 1, edit rng)
+  Scrambled {
+    channels: @channels.map(values => cycles.reordered(values, boundaries, order)),
+    change: :reordered(order),
   }
 }
 
@@ -50,5 +64,7 @@ pub spec fn is_kept(keep: Keep, before: [F64], after: [F64], change: Change) -> 
     :sequence(min_shift) => change is :shifted(shift)
       and min_shift <= shift <= before.size - min_shift
       and shifts.is_shifted(after, before, shift)
+    :cycles(boundaries) =>
+      change is :reordered(order) and cycles.is_reordered(after, before, boundaries, order)
   }
 }

@@ -1,17 +1,24 @@
 // The properties that a surrogate can keep.
 
+import ./cycles { are_boundaries }
+
 pub type Keep =
   // Keeps the values and their sequence, and scrambles only when they happen. The series is shifted
   // in a circle, by at least this many samples in both directions.
   | sequence(Int)
+  // Keeps the values and the shape of each cycle, and shuffles the cycles. Each runs from one of
+  // these positions up to the next. What lies before the first or from the last on stays in place.
+  | cycles(List<Int>)
 
 // Says why some properties can't be kept for a series.
-pub type BadKeep = min_shift_out_of_range
+pub type BadKeep = min_shift_out_of_range | too_few_cycles | bad_boundary(Int)
 
 pub BadKeep is Shown {
   fn text(self) -> Text {
     match self {
       :min_shift_out_of_range => "the least shift has to be from 1 to half the series' length"
+      :too_few_cycles => "a shuffle needs at least two whole cycles"
+      :bad_boundary(at) => "boundary {at} is outside the series, or isn't after the one before it"
     }
   }
 }
@@ -21,12 +28,25 @@ pub fn Keep.check(self, length: Size) fails BadKeep {
 
   match self {
     :sequence(min_shift) => if not (1 <= min_shift <= length / 2) { fail :min_shift_out_of_range }
+    :cycles(boundaries) => check_boundaries(boundaries, length)
   }
+}
+
+fn check_boundaries(boundaries: [Int], length: Size) fails BadKeep {
+  claim succeeds == (boundaries.size >= 3 and are_boundaries(boundaries, length))
+
+  for at, boundary in boundaries {
+    if not (0 <= boundary <= length) { fail :bad_boundary(at) }
+    if at > 0 and boundary <= boundaries[at - 1] { fail :bad_boundary(at) }
+  }
+
+  if boundaries.size < 3 { fail :too_few_cycles }
 }
 
 // Whether a series of this length leaves something to scramble.
 pub spec fn Keep.fits(self, length: Int) -> Bool {
   match self {
     :sequence(min_shift) => min_shift >= 1 and 2 * min_shift <= length
+    :cycles(boundaries) => boundaries.size >= 3 and are_boundaries(boundaries, length)
   }
 }

@@ -4,7 +4,7 @@ import ./samples { ramp, stand_ins }
 
 test "a shift moves each sample later, and wraps the last ones round" {
   for channel in stand_ins(ramp(7), :sequence(1), 30) {
-    :shifted(shift) = channel.change
+    :shifted(shift) = channel.change else panic("the series wasn't shifted")
     for at in 0..7 { expect channel.values[(at + shift) % 7] == F64(at) }
   }
 }
