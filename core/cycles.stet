@@ -3,6 +3,16 @@
 
 import random { Rng }
 
+// Returns the boundaries of as many whole cycles of this period as fit.
+pub fn even_boundaries(length: Size, period: Size) -> List<Int> {
+  require period >= 1
+
+  claim are_boundaries(result, length) and result.size == length / period + 1
+  claim are_even(result, period)
+
+  List.filled_by(length / period + 1, cycle => cycle * period)
+}
+
 pub fn random_order(cycle_count: Size, edit rng: Rng) -> List<Int> {
   claim is_permutation(result, range_list(0, cycle_count))
 
@@ -48,6 +58,33 @@ pub spec fn is_reordered(after: [F64], before: [F64], boundaries: [Int], order: 
     )
 }
 
+pub spec fn are_even(boundaries: [Int], period: Int) -> Bool {
+  every cycle, boundary in boundaries { boundary == cycle * period }
+}
+
+// `after` has each whole period of `before` once, and every sample at the same point in its period.
+pub spec fn keeps_seasons(after: [F64], before: [F64], period: Int, order: [Int]) -> Bool {
+  period >= 1
+    and is_permutation(order, range_list(0, before.size / period))
+    and order.size * period <= before.size
+    and after.size == before.size
+    and identical(after[order.size * period..], before[order.size * period..])
+    and has_periods(after, before, period, order)
+}
+
+spec fn has_periods(after: [F64], before: [F64], period: Int, order: [Int]) -> Bool {
+  every slot, cycle in order {
+    is_copy(after, slot * period, before, cycle * period, period)
+  }
+}
+
+spec fn is_copy(after: [F64], to: Int, before: [F64], from: Int, size: Int) -> Bool {
+  size >= 0
+    and 0 <= to <= after.size - size
+    and 0 <= from <= before.size - size
+    and identical(after[to..to + size], before[from..from + size])
+}
+
 spec fn joined(values: [F64], boundaries: [Int], order: [Int]) -> [F64] {
   order.flat_map(cycle => samples_of(values, boundaries, cycle))
 }
@@ -88,4 +125,52 @@ proof fn order_only_rearranges(values: [F64], boundaries: [Int], a: [Int], b: [I
   flat_map_join(b[..at] + [last], b[at + 1..], cycle => samples_of(values, boundaries, cycle))
   flat_map_join(b[..at], [last], cycle => samples_of(values, boundaries, cycle))
   flat_map_join(a[..a.size - 1], [last], cycle => samples_of(values, boundaries, cycle))
+}
+
+pub proof fn even_cycles_keep_seasons(
+  after: [F64],
+  before: [F64],
+  boundaries: [Int],
+  period: Int,
+  order: [Int],
+) {
+  require period >= 1, are_even(boundaries, period), boundaries.size == before.size / period + 1
+  require is_reordered(after, before, boundaries, order)
+
+  claim keeps_seasons(after, before, period, order)
+
+  even_cycles_line_up(before, boundaries, period, order, before[boundaries[boundaries.size - 1]..])
+}
+
+proof fn even_cycles_line_up(
+  values: [F64],
+  boundaries: [Int],
+  period: Int,
+  order: [Int],
+  rest: [F64],
+) {
+  require period >= 1, are_boundaries(boundaries, values.size), are_even(boundaries, period)
+  require every cycle in order { 0 <= cycle < boundaries.size - 1 }
+
+  claim joined(values, boundaries, order).size == order.size * period
+  claim has_periods(joined(values, boundaries, order) + rest, values, period, order)
+
+  decreases order.size
+
+  last = order.last() else return
+  earlier = order[..order.size - 1]
+  piece = samples_of(values, boundaries, last)
+  prove piece.size == period
+  even_cycles_line_up(values, boundaries, period, earlier, piece + rest)
+  prove identical(
+    joined(values, boundaries, order) + rest,
+    joined(values, boundaries, earlier) + (piece + rest),
+  )
+  prove is_copy(
+    joined(values, boundaries, order) + rest,
+    earlier.size * period,
+    values,
+    last * period,
+    period,
+  )
 }

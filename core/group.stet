@@ -33,6 +33,7 @@ pub fn Group.scrambled(self, keep: Keep, edit rng: Rng) -> Scrambled {
   match keep {
     :sequence(min_shift) => @shifted(shifts.random_shift(@length, min_shift, edit rng))
     :cycles(boundaries) => @shuffled(boundaries, edit rng)
+    :seasons(period) => @shuffled_by_period(period, edit rng)
   }
 }
 
@@ -53,6 +54,24 @@ fn Group.shuffled(self, boundaries: [Int], edit rng: Rng) -> Scrambled {
   }
 }
 
+fn Group.shuffled_by_period(self, period: Size, edit rng: Rng) -> Scrambled {
+  proved require period >= 1
+
+  claim result.is_made_from(@channels, :seasons(period))
+
+  boundaries = cycles.even_boundaries(@length, period)
+  shuffled = @shuffled(boundaries, edit rng)
+  prove every member, values in shuffled.channels {
+    is_kept(:seasons(period), @channels[member], values, shuffled.change)
+  } by {
+    if shuffled.change is :reordered(order) {
+      cycles.even_cycles_keep_seasons(values, @channels[member], boundaries, period, order)
+    }
+  }
+
+  shuffled
+}
+
 pub spec fn Scrambled.is_made_from(self, originals: [List<F64>], keep: Keep) -> Bool {
   @channels.size == originals.size
     and every member, values in @channels { is_kept(keep, originals[member], values, @change) }
@@ -66,5 +85,7 @@ pub spec fn is_kept(keep: Keep, before: [F64], after: [F64], change: Change) -> 
       and shifts.is_shifted(after, before, shift)
     :cycles(boundaries) =>
       change is :reordered(order) and cycles.is_reordered(after, before, boundaries, order)
+    :seasons(period) =>
+      change is :reordered(order) and cycles.keeps_seasons(after, before, period, order)
   }
 }

@@ -9,14 +9,18 @@ pub type Keep =
   // Keeps the values and the shape of each cycle, and shuffles the cycles. Each runs from one of
   // these positions up to the next. What lies before the first or from the last on stays in place.
   | cycles(List<Int>)
+  // Keeps the values and their seasons, by shuffling cycles of this many samples. An unfinished
+  // last cycle stays in place. A period of 1 keeps nothing but the values.
+  | seasons(Int)
 
 // Says why some properties can't be kept for a series.
-pub type BadKeep = min_shift_out_of_range | too_few_cycles | bad_boundary(Int)
+pub type BadKeep = min_shift_out_of_range | period_below_one | too_few_cycles | bad_boundary(Int)
 
 pub BadKeep is Shown {
   fn text(self) -> Text {
     match self {
       :min_shift_out_of_range => "the least shift has to be from 1 to half the series' length"
+      :period_below_one => "a period has to be at least one sample"
       :too_few_cycles => "a shuffle needs at least two whole cycles"
       :bad_boundary(at) => "boundary {at} is outside the series, or isn't after the one before it"
     }
@@ -29,6 +33,10 @@ pub fn Keep.check(self, length: Size) fails BadKeep {
   match self {
     :sequence(min_shift) => if not (1 <= min_shift <= length / 2) { fail :min_shift_out_of_range }
     :cycles(boundaries) => check_boundaries(boundaries, length)
+    :seasons(period) => {
+      if period < 1 { fail :period_below_one }
+      if period > length / 2 { fail :too_few_cycles }
+    }
   }
 }
 
@@ -48,5 +56,6 @@ pub spec fn Keep.fits(self, length: Int) -> Bool {
   match self {
     :sequence(min_shift) => min_shift >= 1 and 2 * min_shift <= length
     :cycles(boundaries) => boundaries.size >= 3 and are_boundaries(boundaries, length)
+    :seasons(period) => period >= 1 and 2 * period <= length
   }
 }

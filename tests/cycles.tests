@@ -52,3 +52,23 @@ test "linked channels have their cycles put in the same order" {
   channels = surrogates.make(series, :cycles(boundaries), 1, edit rng).surrogates[0].channels
   expect channels[0] == channels[2] and channels[0].values != channels[1].values
 }
+
+type Length = Int where 2 <= it <= 60
+type Period = Int where -1 <= it <= 31
+
+test "no value leaves its season" (length: Length, period: Period, seed: Int) {
+  if period < 1 {
+    expect stand_ins(ramp(length), :seasons(period), 1) fails BadKeep.period_below_one
+  } else if length / period < 2 {
+    expect stand_ins(ramp(length), :seasons(period), 1) fails BadKeep.too_few_cycles
+  } else {
+    values = stand_ins(ramp(length), :seasons(period), 1, seed)[0].values
+    expect values.sorted() == ramp(length)
+    for at, origin in values { expect origin.floor_mod(F64(period)) == F64(at % period) }
+  }
+}
+
+test "whole years trade places, and the unfinished one stays last" {
+  seen = Set.of(stand_ins(ramp(5), :seasons(2), 20).map(channel => "{channel.values}"))
+  expect seen == Set<Text>.of(["[0, 1, 2, 3, 4]", "[2, 3, 0, 1, 4]"])
+}
