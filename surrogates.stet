@@ -20,7 +20,14 @@ pub data Batch { surrogates: List<Surrogate> }
 // Its channels are in the same order as the series' own.
 pub data Surrogate { channels: List<Channel> }
 
-pub data Channel { values: List<F64>, change: Change }
+pub data Channel {
+  values: List<F64>,
+  // How far these values are from the nearest series that has exactly the original's rhythms, as a
+  // root mean square in standard deviations. 0 is a perfect match. Linked channels share one
+  // figure, which also counts any change in their timing against each other.
+  mismatch: F64,
+  change: Change,
+}
 
 // Makes `count` surrogates. Calls that share an Rng give the same ones as a single larger call, so
 // a batch that's too big for memory can be made in parts.
@@ -64,7 +71,7 @@ fn make_one(series: Series, groups: [Group], keep: Keep, edit rng: Rng) -> Surro
 }
 
 fn channel_of(part: Scrambled, member: Size) -> Channel {
-  Channel { values: part.channels[member], change: part.change }
+  Channel { values: part.channels[member], mismatch: part.mismatch, change: part.change }
 }
 
 // Each channel keeps what was asked, and linked channels were changed in the same way.

@@ -31,3 +31,9 @@ pub fn Complex.conjugate(self) -> Complex { Complex { re: @re, im: -@im } }
 
 // Returns the square of the magnitude.
 pub fn Complex.power(self) -> F64 { @re * @re + @im * @im }
+
+// Returns the point on the unit circle at the same angle, or 1 if this is too small to have one.
+pub fn Complex.direction(self) -> Complex {
+  power = @power()
+  if power < F64.smallest_normal() { Complex { re: 1.0 } } else { @scaled(1.0 / power.sqrt()) }
+}

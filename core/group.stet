@@ -3,6 +3,7 @@
 import random { Rng }
 import ./cycles
 import ./keep { Keep }
+import ./rhythms { Rhythms }
 import ./shifts
 
 // What was done to a channel.
@@ -12,23 +13,29 @@ pub type Change =
   // The cycles, counted from 0, now come in this order.
   | reordered(List<Int>)
 
-pub type Group { pub readonly channels: List<List<F64>>, pub readonly length: Size }
+pub type Group {
+  pub readonly channels: List<List<F64>>,
+  pub readonly length: Size,
+  rhythms: Rhythms,
+}
   claim every values in @channels { values.size == @length }
 
-pub data Scrambled { channels: List<List<F64>>, change: Change }
+pub data Scrambled { channels: List<List<F64>>, mismatch: F64, change: Change }
 
 pub fn Group.new(take channels: List<List<F64>>, length: Size) -> Group {
   proved require every values in channels { values.size == length }
 
   claim identical(result.channels, old channels) and result.length == length
 
-  Group { channels, length }
+  rhythms = Rhythms.of(channels, length)
+  Group { channels, length, rhythms }
 }
 
 pub fn Group.scrambled(self, keep: Keep, edit rng: Rng) -> Scrambled {
   proved require keep.fits(@length)
 
   claim result.is_made_from(@channels, keep)
+  claim identical(result.mismatch, @rhythms.compare(result.channels).mismatch)
 
   match keep {
     :sequence(min_shift) => @shifted(shifts.random_shift(@length, min_shift, edit rng))
@@ -38,20 +45,14 @@ pub fn Group.scrambled(self, keep: Keep, edit rng: Rng) -> Scrambled {
 }
 
 fn Group.shifted(self, shift: Int) -> Scrambled {
-  Scrambled {
-    channels: @channels.map(values => shifts.shifted(values, shift)),
-    change: :shifted(shift),
-  }
+  @measured(@channels.map(values => shifts.shifted(values, shift)), :shifted(shift))
 }
 
 fn Group.shuffled(self, boundaries: [Int], edit rng: Rng) -> Scrambled {
   proved require cycles.are_boundaries(boundaries, @length)
 
   order = cycles.random_order(boundaries.size - 1, edit rng)
-  Scrambled {
-    channels: @channels.map(values => cycles.reordered(values, boundaries, order)),
-    change: :reordered(order),
-  }
+  @measured(@channels.map(values => cycles.reordered(values, boundaries, order)), :reordered(order))
 }
 
 fn Group.shuffled_by_period(self, period: Size, edit rng: Rng) -> Scrambled {
@@ -70,6 +71,11 @@ fn Group.shuffled_by_period(self, period: Size, edit rng: Rng) -> Scrambled {
   }
 
   shuffled
+}
+
+fn Group.measured(self, take channels: List<List<F64>>, take change: Change) -> Scrambled {
+  mismatch = @rhythms.compare(channels).mismatch
+  Scrambled { channels, mismatch, change }
 }
 
 pub spec fn Scrambled.is_made_from(self, originals: [List<F64>], keep: Keep) -> Bool {

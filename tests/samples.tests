@@ -12,3 +12,19 @@ pub fn stand_ins(values: [F64], keep: Keep, count: Size, seed: Int = 1) -> List<
   batch = surrogates.make(Series.of(values), keep, count, edit rng)
   batch.surrogates.map(surrogate => surrogate.channels[0])
 }
+
+// Returns one surrogate of some channels that are all linked.
+pub fn linked_stand_in(channels: [List<F64>], keep: Keep, seed: Int = 1) -> List<Channel> {
+  var rng = random.new(seed)
+  series = Series.new(channels, linked: [List.filled_by(channels.size, channel => channel)])
+  surrogates.make(series, keep, 1, edit rng).surrogates[0].channels
+}
+
+// A signal that changes slowly, since each sample keeps most of the one before.
+pub fn wandering(length: Size, seed: Int) -> List<F64> {
+  var rng = random.new(seed), level = 0.0
+  List.filled_by(length, _ => {
+    level = 0.9 * level + rng.normal()
+    level
+  })
+}

@@ -1,0 +1,29 @@
+// Takes a channel's units out of the arithmetic, so that no square overflows or vanishes, a large
+// offset costs no digits, and linked channels count equally.
+
+import math
+
+// A value x is scaled to (x / 2^exponent - origin - mean) / spread. Taking off `origin`, which is
+// one of the samples, leaves a constant channel with exact zeros where a rounded mean wouldn't.
+pub type Scale { exponent: Int, origin: F64, mean: F64, spread: F64 }
+
+pub fn Scale.of(values: [F64]) -> Scale {
+  require values.size >= 1
+
+  var largest = 0.0
+  for x in values { largest = max(largest, x.abs()) }
+  (_, exponent) = largest.frexp()
+  origin = values[0].ldexp(-exponent)
+  offsets = values.map(x => x.ldexp(-exponent) - origin)
+  mean = math.sum(offsets) / F64(values.size)
+  variance = math.sum_of(offsets, x => (x - mean) * (x - mean)) / F64(values.size)
+  Scale { exponent, origin, mean, spread: variance.sqrt() }
+}
+
+pub fn Scale.is_constant(self) -> Bool { @spread == 0.0 }
+
+// Gives the channel a mean of 0 and a standard deviation of 1, or all zeros if it's constant.
+pub fn Scale.standardized(self, values: [F64]) -> List<F64> {
+  if @is_constant() { return List.filled(values.size, 0.0) }
+  values.map(x => (x.ldexp(-@exponent) - @origin - @mean) / @spread)
+}
