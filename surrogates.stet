@@ -23,8 +23,8 @@ pub data Surrogate { channels: List<Channel> }
 pub data Channel {
   values: List<F64>,
   // How far these values are from the nearest series that has exactly the original's rhythms, as a
-  // root mean square in standard deviations. 0 is a perfect match. Linked channels share one
-  // figure, which also counts any change in their timing against each other.
+  // root mean square in the original's standard deviations. 0 is a perfect match. Linked channels
+  // share one figure, which also counts any change in their timing against each other.
   mismatch: F64,
   change: Change,
 }
@@ -32,7 +32,7 @@ pub data Channel {
 // Makes `count` surrogates. Calls that share an Rng give the same ones as a single larger call, so
 // a batch that's too big for memory can be made in parts.
 pub fn make(series: Series, keep: Keep, count: Size, edit rng: Rng) -> Batch fails BadKeep {
-  claim succeeds == keep.fits(series.length)
+  claim if keep is not :rhythms { succeeds == keep.fits(series.length) }
   claim if succeeds {
     result.surrogates.size == count
       and every surrogate in result.surrogates { surrogate.stands_in_for(series, keep) }
@@ -57,7 +57,8 @@ pub fn make(series: Series, keep: Keep, count: Size, edit rng: Rng) -> Batch fai
 fn make_one(series: Series, groups: [Group], keep: Keep, edit rng: Rng) -> Surrogate {
   proved require keep.fits(series.length) and are_groups_of(groups, series)
 
-  claim result.stands_in_for(series, keep)
+  claim succeeds or keep is :rhythms
+  claim if succeeds { result.stands_in_for(series, keep) }
 
   var parts = List<Scrambled>()
   for at, linked in groups {

@@ -2,7 +2,7 @@
 
 import random { Rng }
 import ./cycles
-import ./keep { Keep }
+import ./keep { BadKeep, Keep }
 import ./rhythms { Rhythms }
 import ./shifts
 
@@ -12,6 +12,8 @@ pub type Change =
   | shifted(Int)
   // The cycles, counted from 0, now come in this order.
   | reordered(List<Int>)
+  // Each frequency's phase was shifted at random.
+  | rephased
 
 pub type Group {
   pub readonly channels: List<List<F64>>,
@@ -34,13 +36,17 @@ pub fn Group.new(take channels: List<List<F64>>, length: Size) -> Group {
 pub fn Group.scrambled(self, keep: Keep, edit rng: Rng) -> Scrambled {
   proved require keep.fits(@length)
 
-  claim result.is_made_from(@channels, keep)
-  claim identical(result.mismatch, @rhythms.compare(result.channels).mismatch)
+  claim succeeds or keep is :rhythms
+  claim if succeeds { result.is_made_from(@channels, keep) }
+  claim if succeeds {
+    identical(result.mismatch, @rhythms.compare(result.channels).mismatch)
+  }
 
   match keep {
     :sequence(min_shift) => @shifted(shifts.random_shift(@length, min_shift, edit rng))
     :cycles(boundaries) => @shuffled(boundaries, edit rng)
     :seasons(period) => @shuffled_by_period(period, edit rng)
+    :rhythms => @rephased(edit rng)
   }
 }
 
@@ -73,6 +79,13 @@ fn Group.shuffled_by_period(self, period: Size, edit rng: Rng) -> Scrambled {
   shuffled
 }
 
+fn Group.rephased(self, edit rng: Rng) -> Scrambled fails BadKeep {
+  phase_shifts = @rhythms.random_phase_shifts(edit rng)
+  channels = List.filled_by(@channels.size, member => @rhythms.rephased(member, phase_shifts))
+  if not channels.all(values => values.all(x => x.is_finite())) { fail :values_too_large }
+  @measured(channels, :rephased)
+}
+
 fn Group.measured(self, take channels: List<List<F64>>, take change: Change) -> Scrambled {
   mismatch = @rhythms.compare(channels).mismatch
   Scrambled { channels, mismatch, change }
@@ -85,7 +98,7 @@ pub spec fn Scrambled.is_made_from(self, originals: [List<F64>], keep: Keep) -> 
 
 // Whether `after` keeps what was asked of `before`, and `change` says truly how it was made.
 pub spec fn is_kept(keep: Keep, before: [F64], after: [F64], change: Change) -> Bool {
-  is_permutation(after, before) and match keep {
+  (keep is :rhythms or is_permutation(after, before)) and match keep {
     :sequence(min_shift) => change is :shifted(shift)
       and min_shift <= shift <= before.size - min_shift
       and shifts.is_shifted(after, before, shift)
@@ -93,5 +106,6 @@ pub spec fn is_kept(keep: Keep, before: [F64], after: [F64], change: Change) -> 
       change is :reordered(order) and cycles.is_reordered(after, before, boundaries, order)
     :seasons(period) =>
       change is :reordered(order) and cycles.keeps_seasons(after, before, period, order)
+    :rhythms => change is :rephased
   }
 }

@@ -12,9 +12,17 @@ pub type Keep =
   // Keeps the values and their seasons, by shuffling cycles of this many samples. An unfinished
   // last cycle stays in place. A period of 1 keeps nothing but the values.
   | seasons(Int)
+  // Keeps the mean and the strength of every frequency, and scrambles the phases. The values are
+  // new.
+  | rhythms
 
 // Says why some properties can't be kept for a series.
-pub type BadKeep = min_shift_out_of_range | period_below_one | too_few_cycles | bad_boundary(Int)
+pub type BadKeep =
+  | min_shift_out_of_range
+  | period_below_one
+  | too_few_cycles
+  | bad_boundary(Int)
+  | values_too_large
 
 pub BadKeep is Shown {
   fn text(self) -> Text {
@@ -23,6 +31,7 @@ pub BadKeep is Shown {
       :period_below_one => "a period has to be at least one sample"
       :too_few_cycles => "a shuffle needs at least two whole cycles"
       :bad_boundary(at) => "boundary {at} is outside the series, or isn't after the one before it"
+      :values_too_large => "scrambling the phases made a value too large for an F64"
     }
   }
 }
@@ -37,6 +46,7 @@ pub fn Keep.check(self, length: Size) fails BadKeep {
       if period < 1 { fail :period_below_one }
       if period > length / 2 { fail :too_few_cycles }
     }
+    :rhythms => {}
   }
 }
 
@@ -57,5 +67,6 @@ pub spec fn Keep.fits(self, length: Int) -> Bool {
     :sequence(min_shift) => min_shift >= 1 and 2 * min_shift <= length
     :cycles(boundaries) => boundaries.size >= 3 and are_boundaries(boundaries, length)
     :seasons(period) => period >= 1 and 2 * period <= length
+    :rhythms => true
   }
 }

@@ -2,6 +2,7 @@
 // the channels are timed against each other. Shifting a frequency's phase by the same angle in
 // every channel leaves both as they were.
 
+import random { Rng }
 import ./complex { Complex }
 import ./real_fourier { RealFourier }
 import ./scale { Scale }
@@ -50,6 +51,31 @@ pub fn Rhythms.compare(self, channels: [List<F64>]) -> Comparison {
   varying = @scales.count(scale => not scale.is_constant())
   mismatch = if varying == 0 { 0.0 } else { (squares / F64(varying)).sqrt() / F64(@length) }
   Comparison { mismatch, phase_shifts }
+}
+
+pub fn Rhythms.random_phase_shifts(self, edit rng: Rng) -> List<Complex> {
+  var phase_shifts: List<Complex> = [Complex { re: 1.0 }]
+  for k in 1..=@length / 2 {
+    if 2 * k == @length {
+      // A wave that turns at every sample can only be flipped.
+      phase_shifts.push(Complex { re: if rng.below(2) == 0 { 1.0 } else { -1.0 } })
+    } else {
+      phase_shifts.push(Complex.of_turns(rng.float()))
+    }
+  }
+
+  phase_shifts
+}
+
+// Returns one channel with its phases shifted, in its own units.
+pub fn Rhythms.rephased(self, member: Size, phase_shifts: [Complex]) -> List<F64> {
+  @scales[member].in_units(@standard_rephased(member, phase_shifts))
+}
+
+// The same in standard deviations, which can't overflow.
+pub fn Rhythms.standard_rephased(self, member: Size, phase_shifts: [Complex]) -> List<F64> {
+  original = @spectra[member]
+  @transform.values(List.filled_by(original.size, k => original[k].times(phase_shifts[k])))
 }
 
 fn spectra_of(

@@ -27,3 +27,8 @@ pub fn Scale.standardized(self, values: [F64]) -> List<F64> {
   if @is_constant() { return List.filled(values.size, 0.0) }
   values.map(x => (x.ldexp(-@exponent) - @origin - @mean) / @spread)
 }
+
+// Undoes `standardized`. A value that an F64 can't hold comes out infinite.
+pub fn Scale.in_units(self, standard: [F64]) -> List<F64> {
+  standard.map(x => (x * @spread + @mean + @origin).ldexp(@exponent))
+}

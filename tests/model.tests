@@ -4,9 +4,10 @@ import math { tau }
 
 pub fn mean(values: [F64]) -> F64 { math.sum(values) / F64(values.size) }
 
-fn standardized(values: [F64]) -> List<F64> {
-  center = mean(values)
-  deviation = mean(values.map(x => (x - center) * (x - center))).sqrt()
+// Returns the values in standard deviations of the original.
+fn standardized(values: [F64], original: [F64]) -> List<F64> {
+  center = mean(original)
+  deviation = mean(original.map(x => (x - center) * (x - center))).sqrt()
   values.map(x => (x - center) / deviation)
 }
 
@@ -26,7 +27,9 @@ pub fn wave(values: [F64], k: Int) -> (F64, F64) {
 pub fn mismatch(original: [F64], other: [F64]) -> F64 {
   var squares = 0.0
   for k in 1..original.size {
-    squares += (wave(standardized(original), k).0 - wave(standardized(other), k).0).powi(2)
+    squares += (
+      wave(standardized(original, original), k).0 - wave(standardized(other, original), k).0
+    ).powi(2)
   }
 
   squares.sqrt()
@@ -38,8 +41,8 @@ pub fn linked_mismatch(originals: [List<F64>], others: [List<F64>]) -> F64 {
   for k in 1..originals[0].size {
     var re = 0.0, im = 0.0
     for member, original in originals {
-      (a, a_phase) = wave(standardized(original), k)
-      (b, b_phase) = wave(standardized(others[member]), k)
+      (a, a_phase) = wave(standardized(original, original), k)
+      (b, b_phase) = wave(standardized(others[member], original), k)
       squares += a * a + b * b
       re += a * b * (b_phase - a_phase).cos()
       im += a * b * (b_phase - a_phase).sin()
