@@ -5,6 +5,7 @@ pub module
 
 import random { Rng }
 import ./core/group { Group, Scrambled, is_kept }
+import ./core/iteration
 import ./core/keep as keeping
 import ./core/series as checked
 
@@ -14,6 +15,8 @@ pub type BadSeries = checked.BadSeries
 pub type Keep = keeping.Keep
 pub type BadKeep = keeping.BadKeep
 pub type Change = group.Change
+pub type Iteration = iteration.Iteration
+pub type Ending = iteration.Ending
 
 pub data Batch { surrogates: List<Surrogate> }
 
@@ -79,7 +82,7 @@ fn channel_of(part: Scrambled, member: Size) -> Channel {
 pub spec fn Surrogate.stands_in_for(self, series: Series, keep: Keep) -> Bool {
   @channels.size == series.channels.size
     and (every at, channel in @channels {
-      is_kept(keep, series.channels[at], channel.values, channel.change)
+      is_kept(keep, series.channels[at], channel.values, channel.mismatch, channel.change)
     })
     and every a, first in @channels {
       every b, second in @channels {

@@ -2,6 +2,7 @@
 
 import random { Rng }
 import ./cycles
+import ./iteration { Iteration, best_match }
 import ./keep { BadKeep, Keep }
 import ./rhythms { Rhythms }
 import ./shifts
@@ -14,6 +15,8 @@ pub type Change =
   | reordered(List<Int>)
   // Each frequency's phase was shifted at random.
   | rephased
+  // The phases were shifted at random, and then the values and the rhythms were restored in turn.
+  | iterated(Iteration)
 
 pub type Group {
   pub readonly channels: List<List<F64>>,
@@ -47,6 +50,7 @@ pub fn Group.scrambled(self, keep: Keep, edit rng: Rng) -> Scrambled {
     :cycles(boundaries) => @shuffled(boundaries, edit rng)
     :seasons(period) => @shuffled_by_period(period, edit rng)
     :rhythms => @rephased(edit rng)
+    :values_and_rhythms(max_steps) => @iterated(max_steps, edit rng)
   }
 }
 
@@ -69,7 +73,7 @@ fn Group.shuffled_by_period(self, period: Size, edit rng: Rng) -> Scrambled {
   boundaries = cycles.even_boundaries(@length, period)
   shuffled = @shuffled(boundaries, edit rng)
   prove every member, values in shuffled.channels {
-    is_kept(:seasons(period), @channels[member], values, shuffled.change)
+    is_kept(:seasons(period), @channels[member], values, shuffled.mismatch, shuffled.change)
   } by {
     if shuffled.change is :reordered(order) {
       cycles.even_cycles_keep_seasons(values, @channels[member], boundaries, period, order)
@@ -86,18 +90,35 @@ fn Group.rephased(self, edit rng: Rng) -> Scrambled fails BadKeep {
   @measured(channels, :rephased)
 }
 
+fn Group.iterated(self, max_steps: Int, edit rng: Rng) -> Scrambled {
+  phase_shifts = @rhythms.random_phase_shifts(edit rng)
+  (best, steps) = best_match(@channels, @rhythms, phase_shifts, max_steps)
+  Scrambled {
+    channels: best.channels,
+    mismatch: best.comparison.mismatch,
+    change: :iterated(steps),
+  }
+}
+
 fn Group.measured(self, take channels: List<List<F64>>, take change: Change) -> Scrambled {
   mismatch = @rhythms.compare(channels).mismatch
   Scrambled { channels, mismatch, change }
 }
 
 pub spec fn Scrambled.is_made_from(self, originals: [List<F64>], keep: Keep) -> Bool {
-  @channels.size == originals.size
-    and every member, values in @channels { is_kept(keep, originals[member], values, @change) }
+  @channels.size == originals.size and every member, values in @channels {
+    is_kept(keep, originals[member], values, @mismatch, @change)
+  }
 }
 
 // Whether `after` keeps what was asked of `before`, and `change` says truly how it was made.
-pub spec fn is_kept(keep: Keep, before: [F64], after: [F64], change: Change) -> Bool {
+pub spec fn is_kept(
+  keep: Keep,
+  before: [F64],
+  after: [F64],
+  mismatch: F64,
+  change: Change,
+) -> Bool {
   (keep is :rhythms or is_permutation(after, before)) and match keep {
     :sequence(min_shift) => change is :shifted(shift)
       and min_shift <= shift <= before.size - min_shift
@@ -107,5 +128,7 @@ pub spec fn is_kept(keep: Keep, before: [F64], after: [F64], change: Change) -> 
     :seasons(period) =>
       change is :reordered(order) and cycles.keeps_seasons(after, before, period, order)
     :rhythms => change is :rephased
+    :values_and_rhythms(max_steps) =>
+      change is :iterated(steps) and steps.accounts_for(mismatch, max_steps)
   }
 }

@@ -15,6 +15,8 @@ pub type Keep =
   // Keeps the mean and the strength of every frequency, and scrambles the phases. The values are
   // new.
   | rhythms
+  // Keeps the values, and the rhythms as nearly as it can in at most this many steps.
+  | values_and_rhythms(Int)
 
 // Says why some properties can't be kept for a series.
 pub type BadKeep =
@@ -23,6 +25,7 @@ pub type BadKeep =
   | too_few_cycles
   | bad_boundary(Int)
   | values_too_large
+  | no_steps
 
 pub BadKeep is Shown {
   fn text(self) -> Text {
@@ -32,6 +35,7 @@ pub BadKeep is Shown {
       :too_few_cycles => "a shuffle needs at least two whole cycles"
       :bad_boundary(at) => "boundary {at} is outside the series, or isn't after the one before it"
       :values_too_large => "scrambling the phases made a value too large for an F64"
+      :no_steps => "an iteration needs at least one step"
     }
   }
 }
@@ -47,6 +51,7 @@ pub fn Keep.check(self, length: Size) fails BadKeep {
       if period > length / 2 { fail :too_few_cycles }
     }
     :rhythms => {}
+    :values_and_rhythms(max_steps) => if max_steps < 1 { fail :no_steps }
   }
 }
 
@@ -68,5 +73,6 @@ pub spec fn Keep.fits(self, length: Int) -> Bool {
     :cycles(boundaries) => boundaries.size >= 3 and are_boundaries(boundaries, length)
     :seasons(period) => period >= 1 and 2 * period <= length
     :rhythms => true
+    :values_and_rhythms(max_steps) => max_steps >= 1
   }
 }

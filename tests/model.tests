@@ -53,3 +53,22 @@ pub fn linked_mismatch(originals: [List<F64>], others: [List<F64>]) -> F64 {
 
   (squares.abs() / F64(originals.size)).sqrt()
 }
+
+pub fn correlation(a: [F64], b: [F64]) -> F64 {
+  math.dot(standardized(a, a), standardized(b, b)) / F64(a.size)
+}
+
+// One step of IAAFT as Schreiber and Schmitz give it: the original's amplitudes on the current
+// phases, and then the original's values by rank.
+pub fn step(original: [F64], current: [F64]) -> List<F64> {
+  var shape = List.filled(original.size, 0.0)
+  for k in 1..original.size {
+    (amplitude, phase) = (wave(original, k).0, wave(current, k).1)
+    for t in 0..shape.size {
+      shape[t] += amplitude * (tau * F64(k * t) / F64(shape.size) + phase).cos()
+    }
+  }
+
+  ascending = original.sorted()
+  shape.map(height => ascending[shape.count(other => other < height)])
+}

@@ -1,0 +1,91 @@
+// Keeps values and rhythms together, by Schreiber and Schmitz's iterated amplitude-adjusted Fourier
+// transform (IAAFT). Each step takes the nearest series that has exactly the original's rhythms,
+// and restores the original's values in its shape.
+
+import ./complex { Complex }
+import ./ranks
+import ./rhythms { Comparison, Rhythms }
+
+pub type Ending =
+  // The last step didn't improve the match, so more steps wouldn't either.
+  | settled
+  // Every step that was allowed improved the match.
+  | out_of_steps
+
+// `mismatches` has the mismatch after each step.
+pub data Iteration { ending: Ending, mismatches: List<F64> }
+
+pub data Attempt { channels: List<List<F64>>, comparison: Comparison }
+
+// Starts from the originals with these phase shifts, and returns the best attempt.
+pub fn best_match(
+  originals: [List<F64>],
+  rhythms: Rhythms,
+  phase_shifts: [Complex],
+  max_steps: Int,
+) -> (Attempt, Iteration) {
+  require max_steps >= 1
+
+  claim result.0.is_of(originals, rhythms)
+  claim result.1.accounts_for(result.0.comparison.mismatch, max_steps)
+
+  ascending = originals.map(values => values.sorted())
+  var best = step(ascending, rhythms, phase_shifts)
+  var mismatches: List<F64> = [best.comparison.mismatch]
+  while mismatches.size < max_steps {
+    invariant best.is_of(originals, rhythms)
+    invariant 1 <= mismatches.size <= max_steps and keep_falling(mismatches)
+    invariant identical(best.comparison.mismatch, mismatches[mismatches.size - 1])
+    invariant every seen in mismatches { not (seen < best.comparison.mismatch) }
+    decreases max_steps - mismatches.size
+
+    next = step(ascending, rhythms, best.comparison.phase_shifts)
+    mismatches.push(next.comparison.mismatch)
+
+    // Both halves of a step move to the nearest point, so only rounding can make one worse. Waiting
+    // for the arrangement to repeat instead could go on for ever, among those that tie.
+    if not (next.comparison.mismatch < best.comparison.mismatch) {
+      return (best, Iteration { ending: :settled, mismatches })
+    }
+
+    best = next
+  }
+
+  (best, Iteration { ending: :out_of_steps, mismatches })
+}
+
+fn step(ascending: [List<F64>], rhythms: Rhythms, phase_shifts: [Complex]) -> Attempt {
+  claim result.is_of(ascending, rhythms)
+
+  channels = List.filled_by(ascending.size, member => {
+    ranks.arranged_like(ascending[member], rhythms.standard_rephased(member, phase_shifts))
+  })
+
+  comparison = rhythms.compare(channels)
+  Attempt { channels, comparison }
+}
+
+// The attempt rearranges each of the originals, and it's what was measured.
+pub spec fn Attempt.is_of(self, originals: [List<F64>], rhythms: Rhythms) -> Bool {
+  @channels.size == originals.size
+    and (every member, values in @channels { is_permutation(values, originals[member]) })
+    and identical(@comparison, rhythms.compare(@channels))
+}
+
+// `mismatch` is the best that was seen, and the ending is what the steps show.
+pub spec fn Iteration.accounts_for(self, mismatch: F64, max_steps: Int) -> Bool {
+  steps = @mismatches.size
+  1 <= steps <= max_steps
+    and (any seen in @mismatches { identical(seen, mismatch) })
+    and (every seen in @mismatches { not (seen < mismatch) })
+    and match @ending {
+      :settled => steps >= 2
+        and keep_falling(@mismatches[..steps - 1])
+        and not (@mismatches[steps - 1] < @mismatches[steps - 2])
+      :out_of_steps => steps == max_steps and keep_falling(@mismatches)
+    }
+}
+
+spec fn keep_falling(mismatches: [F64]) -> Bool {
+  every at in 1..mismatches.size { mismatches[at] < mismatches[at - 1] }
+}
