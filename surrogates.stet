@@ -4,6 +4,7 @@
 pub module
 
 import random { Rng }
+import ./core/ends
 import ./core/group { Group, Scrambled, is_kept }
 import ./core/iteration
 import ./core/keep as keeping
@@ -17,8 +18,11 @@ pub type BadKeep = keeping.BadKeep
 pub type Change = group.Change
 pub type Iteration = iteration.Iteration
 pub type Ending = iteration.Ending
+pub type BadJoin = ends.BadJoin
+pub type Flaw = ends.Flaw
 
-pub data Batch { surrogates: List<Surrogate> }
+// There's a warning for each channel whose two ends join badly.
+pub data Batch { surrogates: List<Surrogate>, warnings: List<BadJoin> }
 
 // Its channels are in the same order as the series' own.
 pub data Surrogate { channels: List<Channel> }
@@ -54,7 +58,16 @@ pub fn make(series: Series, keep: Keep, count: Size, edit rng: Rng) -> Batch fai
     surrogates.push(make_one(series, groups, keep, edit rng))
   }
 
-  Batch { surrogates }
+  Batch { surrogates, warnings: bad_joins(series) }
+}
+
+fn bad_joins(series: Series) -> List<BadJoin> {
+  var warnings = List<BadJoin>()
+  for channel, values in series.channels {
+    if ends.bad_join(channel, values) is some(warning) { warnings.push(warning) }
+  }
+
+  warnings
 }
 
 fn make_one(series: Series, groups: [Group], keep: Keep, edit rng: Rng) -> Surrogate {

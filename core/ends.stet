@@ -1,0 +1,56 @@
+// Circular shifts and Fourier transforms treat a series as a loop. If its last sample doesn't lead
+// smoothly into its first, the surrogates have that break inside them, or extra fast rhythms.
+
+import math
+import ./scale { Scale }
+
+// By chance, white noise passes this about 3 times in 1,000 on each measure.
+const worst_good_ratio = 3.0
+
+pub type Flaw =
+  // The ends are at different levels.
+  | jump
+  // There's no such jump, but the slope changes sharply.
+  | bend
+
+// `ratio` is how many times larger the flaw is than the channel's usual (root mean square) one.
+// It can be infinite, since a straight line has no bend of its own.
+pub data BadJoin { channel: Size, flaw: Flaw, ratio: F64 }
+
+pub BadJoin is Shown {
+  fn text(self) -> Text {
+    "the ends of channel {@channel} join with a {@flaw.name} {@ratio.to_fixed(1)} times its usual size"
+  }
+}
+
+pub fn bad_join(channel: Size, values: [F64]) -> BadJoin? {
+  require values.size >= 2
+
+  // The last step is the one that crosses the join, and the last two bends are beside it.
+  steps = differences(Scale.of(values).standardized(values))
+  jump = ratio_at_join(steps, 1)
+  if jump > worst_good_ratio { return BadJoin { channel, flaw: :jump, ratio: jump } }
+
+  if values.size < 3 { return none }
+  bend = ratio_at_join(differences(steps), 2)
+  if bend > worst_good_ratio { return BadJoin { channel, flaw: :bend, ratio: bend } }
+  none
+}
+
+// Returns the change from each item to the next, all the way round the loop.
+fn differences(values: [F64]) -> List<F64> {
+  List.filled_by(values.size, at => values[(at + 1) % values.size] - values[at])
+}
+
+// Compares the largest of the last few changes with the root mean square of the others.
+fn ratio_at_join(changes: [F64], at_join: Size) -> F64 {
+  require at_join < changes.size
+
+  inside = changes[..changes.size - at_join]
+  var largest = 0.0
+  for change in changes[inside.size..] { largest = max(largest, change.abs()) }
+
+  // Without this, a constant channel would give 0 / 0.
+  if largest == 0.0 { return 0.0 }
+  largest / (math.dot(inside, inside) / F64(inside.size)).sqrt()
+}
