@@ -1,0 +1,58 @@
+// Rules that hold whatever is kept.
+
+import random
+
+fn each_keep() -> List<Keep> {
+  [:sequence(1), :cycles([0, 1, 2]), :seasons(1), :rhythms, :values_and_rhythms(20)]
+}
+
+fn sorted_bits(values: [F64]) -> List<u64> { values.map(x => x.bits()).sorted() }
+
+fn expect_sound_surrogate(channels: [List<F64>], keep: Keep, seed: Int) {
+  var rng = random.new(seed)
+  batch = make(Series.new(channels, linked: [[2, 0], []]), keep, 1, edit rng) catch e {
+    expect keep is :rhythms and e is :values_too_large
+    expect channels.any(values => values.any(x => x.abs() > 1e300))
+    return
+  }
+
+  for at, channel in batch.surrogates[0].channels {
+    expect channel.values.size == channels[at].size and channel.values.all(x => x.is_finite())
+    expect 0.0 <= channel.mismatch < 2.0
+    if keep is not :rhythms {
+      expect sorted_bits(channel.values) == sorted_bits(channels[at])
+    }
+  }
+
+  expect batch.warnings.all(warning => warning.ratio > 3.0)
+}
+
+type Finite = F64 where it.is_finite()
+type Rows = List<[Finite; 3]> where 2 <= it.size <= 50
+
+test "any finite samples give a sound surrogate" (rows: Rows, seed: Int) {
+  channels = List.filled_by(3, at => rows.map(row => F64(row[at])))
+  for keep in each_keep() { expect_sound_surrogate(channels, keep, seed) }
+}
+
+test "the most extreme samples give a sound surrogate" {
+  (huge, tiny) = (F64.max_value(), 5e-324)
+  channels: List<List<F64>> = [
+    [huge, -huge, tiny, huge, -0.0],
+    [0.0, -0.0, 0.0, tiny, -0.0],
+    [1.0, 1e-200, -1.0, 0.0, 1e-160],
+  ]
+
+  for keep in each_keep() { expect_sound_surrogate(channels, keep, each(1..=5)) }
+}
+
+test "the same random numbers give the same surrogates, at once or in parts" (seed: Int) {
+  values = List.filled_by(12, t => F64(t * t % 7))
+  series = Series.new([values, values.reversed(), values], linked: [[0, 1]])
+  for keep in each_keep() {
+    var whole = random.new(seed), parts = random.new(seed)
+    first = make(series, keep, 1, edit parts).surrogates
+    rest = make(series, keep, 2, edit parts).surrogates
+    expect make(series, keep, 3, edit whole).surrogates == first + rest
+  }
+}
