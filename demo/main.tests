@@ -1,0 +1,28 @@
+// Unrelated signals should reach p <= 0.05 about 1 time in 20. This counts how often in 60 they do.
+fn false_alarms(keep: Keep) -> Int {
+  var rng = random.new(1), alarms = 0
+  for _ in 0..60 {
+    (signal, other) = (wandering(128, edit rng), wandering(128, edit rng))
+    (p, _) = p_value(signal, other, keep, 19, edit rng)
+    if p <= 0.05 { alarms += 1 }
+  }
+
+  alarms
+}
+
+test "a plain shuffle makes unrelated signals look related" {
+  expect false_alarms(:seasons(1)) > 20
+}
+
+test "look-alikes that keep the rhythms seldom do" {
+  set_time_limit(120s)
+  expect false_alarms(each(Keep.sequence(1), Keep.rhythms, Keep.values_and_rhythms(5))) <= 9
+}
+
+test "signals that are related are still found" {
+  var rng = random.new(1)
+  signal = wandering(days, edit rng)
+  echo = signal.map(x => x + rng.normal())
+  keep = each(Keep.sequence(1), Keep.rhythms, Keep.values_and_rhythms(5))
+  expect p_value(signal, echo, keep, 19, edit rng).0 == 0.05
+}

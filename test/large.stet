@@ -1,0 +1,39 @@
+// Runs every method on long series, one of a length that factors well and one of a prime length.
+
+import random
+import surrogates { Keep, Series }
+
+data Wrong { length: Int, method: Int }
+
+fn check(length: Size) {
+  var rng = random.new(length), level = 0.0
+  values = List.filled_by(length, _ => {
+    level = 0.9 * level + rng.normal()
+    (level / 4.0).exp()
+  })
+
+  series = Series.of(values)
+  ascending = values.sorted()
+
+  // Shuffling many cycles draws the amplitudes afresh, for a mismatch near sqrt(2 - pi / 2) =
+  // 0.655.
+  worst_mismatches: List<(Keep, F64)> = [
+    (:sequence(1000), 1e-13),
+    (:cycles(List.filled_by(length.isqrt(), cycle => cycle * cycle + 1)), 0.7),
+    (:seasons(365), 0.7),
+    (:rhythms, 1e-13),
+    (:values_and_rhythms(25), 0.02),
+  ]
+
+  for method, (keep, worst) in worst_mismatches {
+    channel = surrogates.make(series, keep, 1, edit rng).surrogates[0].channels[0]
+    Console.print("{length} samples, method {method}: mismatch {channel.mismatch}")
+    has_values = keep is :rhythms or channel.values.sorted() == ascending
+    if not (has_values and channel.mismatch < worst) { fail Wrong { length, method } }
+  }
+}
+
+fn main() {
+  check(1_000_000)
+  check(100_003)
+}
