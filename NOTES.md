@@ -18,3 +18,16 @@
 5. The mismatch that I'm told is that of the surrogate that I'm given.
 6. I'm warned when my series' two ends join badly.
 7. The same series and the same random numbers give me the same surrogates.
+
+## Other rules
+- A request is refused if it leaves nothing to scramble. `min_shift` and `period` run from 1 to half
+  the length, boundaries rise strictly from 0 up to the length and make at least two cycles, and
+  `max_steps` is at least 1.
+- `:rhythms` fails with `:values_too_large` if a new value would overflow an F64. No surrogates are
+  returned then, and the random numbers that were drawn stay used.
+- A channel may be named only once in the links. Links that overlap are refused, and not merged.
+- `min_shift` is measured from a channel's own original. Two channels that aren't linked may still
+  get nearly the same shift by chance.
+- Every channel of a series has the same cycle boundaries. Channels with their own need their own call.
+- A constant channel is returned as it is, gets no warning, and doesn't count in a linked mismatch.
+- A channel gets at most one warning, and a jump is reported ahead of a bend.

@@ -1,3 +1,83 @@
 # surrogates
+A Stet package that makes random look-alikes of a time series. They keep the properties that you
+choose, and scramble everything else. Two signals can look related merely because both change
+slowly. If one's look-alikes match the other as well as the real one does, the match is no evidence.
 
-A Stet package that makes random look-alikes of a time series. SPEC.md describes it.
+Add it to your project with `stet add PATH/TO/THIS/FOLDER lab/surrogates`, and then:
+
+```stet
+import lab/surrogates { Series }
+import random
+
+fn main() {
+  rain: List<F64> = [0.0, 4.0, 9.0, 2.0, 0.0, 0.0, 7.0, 1.0]
+  river: List<F64> = [1.0, 1.2, 2.5, 3.1, 2.0, 1.4, 1.6, 2.2]
+  price: List<F64> = [10.0, 11.0, 13.0, 14.0, 14.5, 16.0, 18.0, 19.0]
+
+  // Rain and river keep their timing against each other. Price is scrambled separately.
+  series = Series.new([rain, river, price], linked: [[0, 1]])
+  var rng = random.new(2027)
+  batch = surrogates.make(series, :values_and_rhythms(1000), 3, edit rng)
+
+  for warning in batch.warnings { Console.print("warning: {warning}") }
+  for surrogate in batch.surrogates {
+    channel = surrogate.channels[0]
+    Console.print("{channel.values}, mismatch {channel.mismatch.to_fixed(3)}")
+    if channel.change is :iterated(steps) { Console.print("  {steps.ending}") }
+  }
+}
+```
+
+`Series.of(values)` makes a series of one channel. Samples have to be finite and evenly spaced, and
+any length from 2 up will do. demo/main.stet is a whole significance test, which you can build with
+`stet build demo/main.stet -o tmp/demo`.
+
+## What to keep
+| Pass | It keeps | By | Each channel's `change` |
+|-|-|-|-|
+| `:sequence(min_shift)` | The values, their sequence and the rhythms | A circular shift, of at least `min_shift` both ways | `:shifted(places)` |
+| `:cycles(boundaries)` | The values, and each cycle's shape | Shuffling the cycles between those positions. `[0, 30, 55, 90]` makes three | `:reordered(order)` |
+| `:seasons(period)` | The values, each in its season | Shuffling whole periods. `:seasons(1)` is a plain shuffle | `:reordered(order)` |
+| `:rhythms` | The mean and each frequency's strength, but not the values | Scrambling phases | `:rephased` |
+| `:values_and_rhythms(max_steps)` | The values exactly, and the rhythms nearly | Scrambling phases, then restoring values and rhythms in turn (IAAFT) | `:iterated(steps)` |
+
+Samples outside the boundaries, or in an unfinished last period, stay in place. An iteration's
+`steps.ending` is `:settled` or `:out_of_steps`, and `steps.mismatches` has the mismatch after each
+step. A series that can't be used fails with a `BadSeries`, and a request that can't be met with a
+`BadKeep`.
+
+## Reading the result
+- **`mismatch`** is the root mean square distance to the nearest series that has exactly the
+  original's rhythms, in the original's standard deviations. 0 is perfect, and a plain shuffle of a
+  slow signal gives about 1. Linked channels share one figure, which also counts their timing
+  against each other.
+- **`warnings`** names each channel whose end doesn't lead smoothly into its start: a `:jump` or a
+  `:bend` over three times the channel's usual one. Shifts and phases treat the series as a loop, so
+  that break gets into the surrogates. Trim the series or remove its trend. A count of 0 gets just
+  the warnings.
+- **A surrogate can be the original again,** or a shift of it, by chance. That's likely with only a
+  few cycles, or when iterating a very short or purely periodic series.
+
+On one core, a step of iteration takes about 0.1 ms for 1,000 samples and 0.2 s for a million, and
+about three times as long if the length has a prime factor over 43.
+
+## What's proved, and what's tested
+Proved of every call to `make` that returns:
+- Except with `:rhythms`, each channel is an exact rearrangement of the original, and the call is
+  refused only if the request is outside the limits in NOTES.md.
+- A shift is circular, at least `min_shift` both ways, and the one that's reported.
+- A shuffle has every cycle once, in one piece, in the reported order. With `:seasons`, every value
+  stays at its point in the period.
+- Channels that were declared linked get the same circular shift, or the same order of cycles.
+- An iteration takes at most `max_steps`, and none of the mismatches that it lists is lower than the
+  one that it returns. It says `:settled` when its last listed step was no improvement, and
+  `:out_of_steps` when it used every step and each improved on the one before.
+
+Only tested, mostly against slow textbook definitions:
+- The Fourier transform, that `:rhythms` keeps the rhythms, and that linked channels get the same
+  phase shifts.
+- That a mismatch is the right figure for the values beside it, and that an iteration's steps are
+  IAAFT's and are all listed.
+- The warnings, the checks on samples, that random choices are even, and that a seed repeats.
+
+Indexes in the numeric code are checked at run time, and so is overflow in a `:rhythms` surrogate.

@@ -7,7 +7,7 @@ import ./ranks
 import ./rhythms { Comparison, Rhythms }
 
 pub type Ending =
-  // The last step didn't improve the match, so more steps wouldn't either.
+  // The last step didn't improve the match.
   | settled
   // Every step that was allowed improved the match.
   | out_of_steps
