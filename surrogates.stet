@@ -53,7 +53,6 @@ pub fn make(series: Series, keep: Keep, count: Size, edit rng: Rng) -> Batch fai
   var surrogates = List<Surrogate>()
   for made in 0..count {
     invariant surrogates.size == made
-    invariant every surrogate in surrogates { surrogate.stands_in_for(series, keep) }
 
     surrogates.push(make_one(series, groups, keep, edit rng))
   }

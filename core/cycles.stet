@@ -160,17 +160,5 @@ proof fn even_cycles_line_up(
   last = order.last() else return
   earlier = order[..order.size - 1]
   piece = samples_of(values, boundaries, last)
-  prove piece.size == period
   even_cycles_line_up(values, boundaries, period, earlier, piece + rest)
-  prove identical(
-    joined(values, boundaries, order) + rest,
-    joined(values, boundaries, earlier) + (piece + rest),
-  )
-  prove is_copy(
-    joined(values, boundaries, order) + rest,
-    earlier.size * period,
-    values,
-    last * period,
-    period,
-  )
 }

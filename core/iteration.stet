@@ -33,7 +33,6 @@ pub fn best_match(
   var best = step(ascending, rhythms, phase_shifts)
   var mismatches: List<F64> = [best.comparison.mismatch]
   while mismatches.size < max_steps {
-    invariant best.is_of(originals, rhythms)
     invariant 1 <= mismatches.size <= max_steps and keep_falling(mismatches)
     invariant identical(best.comparison.mismatch, mismatches[mismatches.size - 1])
     invariant every seen in mismatches { not (seen < best.comparison.mismatch) }

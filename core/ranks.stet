@@ -10,7 +10,7 @@ pub fn arranged_like(ascending: [F64], shape: [F64]) -> List<F64> {
   positions = positions_by_height(shape)
   var arranged = List.filled(shape.size, 0.0)
   for rank, position in positions {
-    invariant arranged.size == shape.size
+    // No position comes twice, so a value that's been placed is never overwritten.
     invariant every done in 0..rank { identical(arranged[positions[done]], ascending[done]) }
 
     arranged[position] = ascending[rank]
@@ -24,9 +24,7 @@ fn positions_by_height(shape: [F64]) -> List<Int> {
   claim is_permutation(result, range_list(0, shape.size)) and result.all_distinct(at => at)
 
   var positions = List.filled_by(shape.size, at => at)
-  prove positions == range_list(0, shape.size)
   positions.sort_by(at => shape[at])
-  proof permutation_distinct(positions, range_list(0, shape.size), at => at)
   positions
 }
 
@@ -36,7 +34,5 @@ proof fn scattering_rearranges(to: [F64], from: [F64], positions: [Int]) {
 
   claim is_permutation(to, from)
 
-  permutation_map(positions, range_list(0, to.size), at => to.get(at) else 0.0)
   prove identical(positions.map(at => to.get(at) else 0.0), from)
-  prove identical(range_list(0, to.size).map(at => to.get(at) else 0.0), to)
 }

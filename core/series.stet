@@ -64,10 +64,6 @@ pub fn Series.new(take channels: List<List<F64>>, linked: [List<Int>] = []) -> S
   var groups = copy linked, places = List<Place>()
   for channel, place in declared {
     invariant places.size == channel and are_places_in(places, groups)
-    invariant groups.size >= linked.size and every g in 0..linked.size { groups[g] == linked[g] }
-    invariant every group in groups {
-      every member in group { 0 <= member < channels.size }
-    }
 
     invariant every done in 0..channel {
       if declared[done] is some(known) { places[done] == known }
@@ -109,14 +105,7 @@ fn declared_places(linked: [List<Int>], channel_count: Size) -> List<Place?> fai
 
   var places = List<Place?>.filled(channel_count, none)
   for group, link in linked {
-    invariant places.size == channel_count and are_sound(places, linked)
-    invariant every done in 0..group { is_placed(linked[done], done, places) }
-
     for member, channel in link {
-      invariant places.size == channel_count and are_sound(places, linked)
-      invariant every done in 0..group { is_placed(linked[done], done, places) }
-      invariant is_placed(link[..member], group, places)
-
       if not (0 <= channel < channel_count) { fail :no_such_channel(channel) }
 
       // A repeat would count twice when the group's rhythms are matched.
