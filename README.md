@@ -62,7 +62,7 @@ On one core, a step of iteration takes about 0.1 ms for 1,000 samples and 0.2 s 
 about three times as long if the length has a prime factor over 43.
 
 ## What's proved, and what's tested
-Proved of every call to `make` that returns:
+Proved of `make`, for every call that doesn't panic:
 - Except with `:rhythms`, each channel is an exact rearrangement of the original, and the call is
   refused only if the request is outside the limits in NOTES.md.
 - A shift is circular, at least `min_shift` both ways, and the one that's reported.
