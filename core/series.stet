@@ -32,13 +32,13 @@ pub type Series {
   pub readonly places: List<Place>,
 }
   claim @length >= 2 and every values in @channels { values.size == @length }
-  claim every group in @groups {
-    every channel in group { 0 <= channel < @channels.size }
-  }
+  // Each channel is in the groups at its place, and nowhere else.
   claim @places.size == @channels.size and are_places_in(@places, @groups)
+  claim are_all_placed(@groups, @places)
 
 // Makes a series of one channel.
 pub fn Series.of(take values: List<F64>) -> Series fails BadSeries {
+  claim succeeds == ((old values).size >= 2 and every x in old values { x.is_finite() })
   claim if succeeds {
     result.channels.size == 1 and identical(result.channels[0], old values)
   }
@@ -50,11 +50,23 @@ pub fn Series.of(take values: List<F64>) -> Series fails BadSeries {
 // `linked` lists the numbers of some channels that are to receive the same shifts.
 pub fn Series.new(take channels: List<List<F64>>, linked: [List<Int>] = []) -> Series
     fails BadSeries {
+  claim succeeds == (are_samples(old channels) and are_links(linked, (old channels).size))
   claim if succeeds { identical(result.channels, old channels) }
   claim if succeeds {
     every link in linked {
       every a in link {
         every b in link { result.are_linked(a, b) }
+      }
+    }
+  }
+
+  // No others are linked.
+  claim if succeeds {
+    every a in 0..result.channels.size {
+      every b in 0..result.channels.size {
+        if a != b and result.are_linked(a, b) {
+          any link in linked { link.has(a) and link.has(b) }
+        }
       }
     }
   }
@@ -66,7 +78,18 @@ pub fn Series.new(take channels: List<List<F64>>, linked: [List<Int>] = []) -> S
     invariant places.size == channel and are_places_in(places, groups)
 
     invariant every done in 0..channel {
-      if declared[done] is some(known) { places[done] == known }
+      if declared[done] is some(known) {
+        places[done] == known
+      } else {
+        places[done].group >= linked.size
+      }
+    }
+
+    invariant groups.size >= linked.size and every group, link in linked { groups[group] == link }
+    invariant every group in linked.size..groups.size {
+      groups[group].size == 1
+        and 0 <= groups[group][0] < channel
+        and places[groups[group][0]].group == group
     }
 
     if place is some(known) {
@@ -82,6 +105,7 @@ pub fn Series.new(take channels: List<List<F64>>, linked: [List<Int>] = []) -> S
 
 // Checks the samples, and returns how many each channel has.
 fn common_length(channels: [List<F64>]) -> Size fails BadSeries {
+  claim succeeds == are_samples(channels)
   claim if succeeds {
     result >= 2 and every values in channels { values.size == result }
   }
@@ -98,6 +122,7 @@ fn common_length(channels: [List<F64>]) -> Size fails BadSeries {
 
 // Returns where each channel is in `linked`, or none for one that isn't there.
 fn declared_places(linked: [List<Int>], channel_count: Size) -> List<Place?> fails BadSeries {
+  claim succeeds == are_links(linked, channel_count)
   claim if succeeds { result.size == channel_count and are_sound(result, linked) }
   claim if succeeds {
     every group, link in linked { is_placed(link, group, result) }
@@ -105,7 +130,21 @@ fn declared_places(linked: [List<Int>], channel_count: Size) -> List<Place?> fai
 
   var places = List<Place?>.filled(channel_count, none)
   for group, link in linked {
+    invariant places.size == channel_count and are_sound(places, linked)
+    invariant every place in places {
+      if place is some(known) { known.group < group }
+    }
+
     for member, channel in link {
+      invariant places.size == channel_count and are_sound(places, linked)
+
+      // A channel that has a place was named earlier in the links.
+      invariant every place in places {
+        if place is some(known) {
+          known.group < group or (known.group == group and known.member < member)
+        }
+      }
+
       if not (0 <= channel < channel_count) { fail :no_such_channel(channel) }
 
       // A repeat would count twice when the group's rhythms are matched.
@@ -121,6 +160,26 @@ pub spec fn Series.are_linked(self, a: Int, b: Int) -> Bool {
   0 <= a < @places.size and 0 <= b < @places.size and @places[a].group == @places[b].group
 }
 
+// There's a channel, and all have the same number of finite samples, which is at least two.
+pub spec fn are_samples(channels: [List<F64>]) -> Bool {
+  channels.size >= 1 and channels[0].size >= 2 and every values in channels {
+    values.size == channels[0].size and every x in values { x.is_finite() }
+  }
+}
+
+// The links name only channels that exist, and none of them twice.
+pub spec fn are_links(linked: [List<Int>], channel_count: Int) -> Bool {
+  every group, link in linked {
+    every member, channel in link {
+      0 <= channel < channel_count and every other_group, other_link in linked {
+        every other_member, other in other_link {
+          if other == channel { other_group == group and other_member == member }
+        }
+      }
+    }
+  }
+}
+
 spec fn is_place_of(place: Place, channel: Int, groups: [List<Int>]) -> Bool {
   place.group < groups.size
     and place.member < groups[place.group].size
@@ -131,6 +190,16 @@ spec fn are_places_in(places: [Place], groups: [List<Int>]) -> Bool {
   every channel, place in places { is_place_of(place, channel, groups) }
 }
 
+spec fn are_all_placed(groups: [List<Int>], places: [Place]) -> Bool {
+  every group, members in groups {
+    every member, channel in members {
+      0 <= channel < places.size
+        and places[channel].group == group
+        and places[channel].member == member
+    }
+  }
+}
+
 spec fn are_sound(declared: [Place?], linked: [List<Int>]) -> Bool {
   every channel, place in declared {
     if place is some(known) { is_place_of(known, channel, linked) }
@@ -138,7 +207,10 @@ spec fn are_sound(declared: [Place?], linked: [List<Int>]) -> Bool {
 }
 
 spec fn is_placed(link: [Int], group: Int, declared: [Place?]) -> Bool {
-  every channel in link {
-    0 <= channel < declared.size and declared[channel] is some(place) and place.group == group
+  every member, channel in link {
+    0 <= channel < declared.size
+      and declared[channel] is some(place)
+      and place.group == group
+      and place.member == member
   }
 }
