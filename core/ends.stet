@@ -27,7 +27,7 @@ pub fn bad_join(channel: Size, values: [F64]) -> BadJoin? {
   require values.size >= 2
 
   // The last step is the one that crosses the join, and the last two bends are beside it.
-  steps = differences(Scale.of(values).standardized(values))
+  steps = differences(Scale.of(values).reduced(values))
   jump = ratio_at_join(steps, 1)
   if jump > worst_good_ratio { return BadJoin { channel, flaw: :jump, ratio: jump } }
 
@@ -52,5 +52,7 @@ fn ratio_at_join(changes: [F64], at_join: Size) -> F64 {
 
   // Without this, a constant channel would give 0 / 0.
   if largest == 0.0 { return 0.0 }
-  largest / (math.dot(inside, inside) / F64(inside.size)).sqrt()
+
+  // There's only one division, so rounding can't push whole numbers that are at the limit over it.
+  (largest * largest * F64(inside.size) / math.dot(inside, inside)).sqrt()
 }

@@ -1,7 +1,8 @@
 import math { tau }
 import random
 import surrogates { BadJoin, Keep, Series }
-import ./samples { ramp }
+import ./model
+import ./samples { ramp, wandering }
 
 fn warnings(channels: [List<F64>], keep: Keep = :rhythms) -> List<BadJoin> {
   var rng = random.new(1)
@@ -50,4 +51,58 @@ test "white noise seldom gets a warning" {
 test "a line that's too short for a jump still bends" {
   expect warnings([ramp(3)]).map(warning => "{warning}")
     == ["the ends of channel 0 join with a bend Infinity times its usual size"]
+}
+
+test "the limit for a bend is three usual bends" {
+  // Every bend inside these is 1, up or down. Those at the joins are 3 and 4.
+  expect warnings([[0.0, 2.0, 3.0, 3.0, 2.0, 2.0, 1.0, 1.0]]).is_empty()
+  [warning] =
+    warnings([[0.0, 3.0, 5.0, 6.0, 6.0, 5.0, 3.0, 2.0, 2.0, 1.0]]) else panic("no warning")
+  expect warning.flaw == :bend and warning.ratio.is_near(4.0, 1e-12)
+}
+
+test "a jump of just three usual steps is within the limit" {
+  expect warnings([[0.0, 1.0, 0.0, 1.0, 2.0, 3.0, 4.0, 3.0]]).is_empty()
+  expect warnings([ramp(4)]) == [BadJoin { channel: 0, flaw: :bend, ratio: F64.infinity() }]
+}
+
+test "rounding doesn't push a bend that's at the limit over it" {
+  expect warnings([[2.0, 2.0, 2.0, 3.0, 2.0, 1.0, 0.0]]).is_empty()
+}
+
+fn expect_model_warnings(channels: [List<Int>], unit: F64 = 1.0, offset: F64 = 0.0) {
+  found = warnings(channels.map(values => values.map(x => unit * F64(x) + offset)))
+  var next = 0
+  for channel, values in channels {
+    (flaw, ratio) = model.bad_join(values) else continue
+    warning = found[next]
+    expect (warning.channel, warning.flaw.name) == (channel, flaw)
+    expect warning.ratio == ratio or warning.ratio.is_near(ratio, 1e-12)
+    next += 1
+  }
+
+  expect found.size == next
+}
+
+test "every short series of four levels gets the model's warning" {
+  length = each(2..=7)
+  expect_model_warnings(List.filled_by(4.pow(length), digits => {
+    List.filled_by(length, t => digits / 4.pow(t) % 4)
+  }))
+}
+
+test "rough and smooth series get the model's warnings, in any units" (seed: u32) {
+  var channels = List<List<Int>>()
+  for channel in 0..4 {
+    rough = wandering(40, Int(seed) + channel)
+      .map(x => (8.0 * x).round().to_int() else panic("not finite"))
+    channels.push(rough)
+    channels.push(List.filled_by(40, t => rough[..t].sum()))
+
+    // This one ends where it starts, so it can only bend.
+    channels.push(List.filled_by(40, t => 39 * rough[..t].sum() - t * rough[..39].sum()))
+  }
+
+  (unit, offset) = each((1.0, 0.0), (1.0.ldexp(1000), 0.0), (5e-324, 0.0), (-1.0, 4e15))
+  expect_model_warnings(channels, unit, offset)
 }

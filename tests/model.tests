@@ -72,3 +72,23 @@ pub fn step(original: [F64], current: [F64]) -> List<F64> {
   ascending = original.sorted()
   shape.map(height => ascending[shape.count(other => other < height)])
 }
+
+// Returns the flaw where the ends join, if there is one, and its ratio. With whole numbers, the
+// limit of three times the usual size is tested exactly.
+pub fn bad_join(values: [Int]) -> (Text, F64)? {
+  last = values.size - 1
+  jumps = List.filled_by(last, t => values[t + 1] - values[t])
+  if ratio_over_three(values[0] - values[last], jumps) is some(ratio) { return ("jump", ratio) }
+  if values.size == 2 { return none }
+
+  bends = List.filled_by(last - 1, t => values[t] - 2 * values[t + 1] + values[t + 2])
+  at_first = values[last] - 2 * values[0] + values[1]
+  at_last = values[last - 1] - 2 * values[last] + values[0]
+  ("bend", try ratio_over_three(max(at_first.abs(), at_last.abs()), bends))
+}
+
+fn ratio_over_three(flaw: Int, usual: [Int]) -> F64? {
+  squares = usual.sum(x => x * x)
+  if flaw * flaw * usual.size <= 9 * squares { return none }
+  F64(flaw.abs()) / (F64(squares) / F64(usual.size)).sqrt()
+}
