@@ -45,6 +45,8 @@ pub fn make(series: Series, keep: Keep, count: Size, edit rng: Rng) -> Batch fai
       and every surrogate in result.surrogates { surrogate.stands_in_for(series, keep) }
   }
 
+  claim if succeeds { are_warnings_for(result.warnings, series.channels) }
+
   keep.check(series.length)
   groups = series.groups.map(
     members => Group.new(members.map(channel => series.channels[channel]), series.length)
@@ -61,8 +63,12 @@ pub fn make(series: Series, keep: Keep, count: Size, edit rng: Rng) -> Batch fai
 }
 
 fn bad_joins(series: Series) -> List<BadJoin> {
+  claim are_warnings_for(result, series.channels)
+
   var warnings = List<BadJoin>()
   for channel, values in series.channels {
+    invariant are_warnings_for(warnings, series.channels[..channel])
+
     if ends.bad_join(channel, values) is some(warning) { warnings.push(warning) }
   }
 
@@ -101,6 +107,17 @@ pub spec fn Surrogate.stands_in_for(self, series: Series, keep: Keep) -> Bool {
         if series.are_linked(a, b) { identical(first.change, second.change) }
       }
     }
+}
+
+// Each channel that joins badly has one true warning, in order, and there are no others.
+pub spec fn are_warnings_for(warnings: [BadJoin], channels: [List<F64>]) -> Bool {
+  (every channel, values in channels {
+    if ends.joins_badly(values) { warnings.any(warning => warning.channel == channel) }
+  })
+    and (every warning in warnings {
+      warning.channel < channels.size and warning.describes(channels[warning.channel])
+    })
+    and every at in 1..warnings.size { warnings[at - 1].channel < warnings[at].channel }
 }
 
 spec fn are_groups_of(groups: [Group], series: Series) -> Bool {

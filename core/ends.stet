@@ -26,15 +26,26 @@ pub BadJoin is Shown {
 pub fn bad_join(channel: Size, values: [F64]) -> BadJoin? {
   require values.size >= 2
 
-  // The last step is the one that crosses the join, and the last two bends are beside it.
-  steps = differences(Scale.of(values).reduced(values))
-  jump = ratio_at_join(steps, 1)
+  claim (result is not none) == joins_badly(values)
+  claim if result is some(warning) { warning.channel == channel and warning.describes(values) }
+
+  steps = steps_of(values)
+  jump = jump_ratio(steps)
   if jump > worst_good_ratio { return BadJoin { channel, flaw: :jump, ratio: jump } }
 
-  if values.size < 3 { return none }
-  bend = ratio_at_join(differences(steps), 2)
+  bend = bend_ratio(steps)
   if bend > worst_good_ratio { return BadJoin { channel, flaw: :bend, ratio: bend } }
   none
+}
+
+// The last step is the one that crosses the join.
+fn steps_of(values: [F64]) -> List<F64> { differences(Scale.of(values).reduced(values)) }
+
+fn jump_ratio(steps: [F64]) -> F64 { ratio_at_join(steps, 1) }
+
+// The last two bends are beside the join, so two samples leave none to compare them with.
+fn bend_ratio(steps: [F64]) -> F64 {
+  if steps.size < 3 { 0.0 } else { ratio_at_join(differences(steps), 2) }
 }
 
 // Returns the change from each item to the next, all the way round the loop.
@@ -55,4 +66,20 @@ fn ratio_at_join(changes: [F64], at_join: Size) -> F64 {
 
   // There's only one division, so rounding can't push whole numbers that are at the limit over it.
   (largest * largest * F64(inside.size) / math.dot(inside, inside)).sqrt()
+}
+
+// The limit is written out here, so that a change to the code's constant breaks the proof.
+spec fn is_bad(ratio: F64) -> Bool { ratio > 3.0 }
+
+pub spec fn joins_badly(values: [F64]) -> Bool {
+  is_bad(jump_ratio(steps_of(values))) or is_bad(bend_ratio(steps_of(values)))
+}
+
+// The flaw is there, it's as large as the warning says, and a jump comes ahead of a bend.
+pub spec fn BadJoin.describes(self, values: [F64]) -> Bool {
+  jump = jump_ratio(steps_of(values))
+  is_bad(@ratio) and match @flaw {
+    :jump => identical(@ratio, jump)
+    :bend => not is_bad(jump) and identical(@ratio, bend_ratio(steps_of(values)))
+  }
 }
