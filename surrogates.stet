@@ -8,6 +8,7 @@ import ./core/ends
 import ./core/group { Group, Scrambled, is_kept }
 import ./core/iteration
 import ./core/keep as keeping
+import ./core/rhythms { mismatch_between }
 import ./core/series as checked
 
 pub type Series = checked.Series
@@ -45,6 +46,10 @@ pub fn make(series: Series, keep: Keep, count: Size, edit rng: Rng) -> Batch fai
       and every surrogate in result.surrogates { surrogate.stands_in_for(series, keep) }
   }
 
+  claim if succeeds {
+    every surrogate in result.surrogates { surrogate.is_measured_against(series) }
+  }
+
   claim if succeeds { are_warnings_for(result.warnings, series.channels) }
 
   keep.check(series.length)
@@ -80,16 +85,31 @@ fn make_one(series: Series, groups: [Group], keep: Keep, edit rng: Rng) -> Surro
 
   claim succeeds or keep is :rhythms
   claim if succeeds { result.stands_in_for(series, keep) }
+  claim if succeeds { result.is_measured_against(series) }
 
   var parts = List<Scrambled>()
   for at, linked in groups {
     invariant parts.size == at
     invariant every done, part in parts { part.is_made_from(groups[done].channels, keep) }
+    invariant every done, part in parts {
+      identical(
+        part.mismatch,
+        mismatch_between(groups[done].channels, part.channels, series.length),
+      )
+    }
 
     parts.push(linked.scrambled(keep, edit rng))
   }
 
-  Surrogate { channels: series.places.map(place => channel_of(parts[place.group], place.member)) }
+  surrogate = Surrogate {
+    channels: series.places.map(place => channel_of(parts[place.group], place.member)),
+  }
+
+  prove every at, members in series.groups {
+    identical(surrogate.values_of(members), parts[at].channels)
+  }
+
+  surrogate
 }
 
 fn channel_of(part: Scrambled, member: Size) -> Channel {
@@ -109,6 +129,22 @@ pub spec fn Surrogate.stands_in_for(self, series: Series, keep: Keep) -> Bool {
     }
 }
 
+// Each mismatch compares the values that are returned with the originals, for just its own group.
+pub spec fn Surrogate.is_measured_against(self, series: Series) -> Bool {
+  @channels.size == series.channels.size and every members in series.groups {
+    every channel in members {
+      identical(
+        @channels[channel].mismatch,
+        mismatch_between(series.values_of(members), @values_of(members), series.length),
+      )
+    }
+  }
+}
+
+spec fn Surrogate.values_of(self, members: [Int]) -> [List<F64>] {
+  members.map(channel => @channels[channel].values)
+}
+
 // Each channel that joins badly has one true warning, in order, and there are no others.
 pub spec fn are_warnings_for(warnings: [BadJoin], channels: [List<F64>]) -> Bool {
   (every channel, values in channels {
@@ -122,10 +158,6 @@ pub spec fn are_warnings_for(warnings: [BadJoin], channels: [List<F64>]) -> Bool
 
 spec fn are_groups_of(groups: [Group], series: Series) -> Bool {
   groups.size == series.groups.size and every at, members in series.groups {
-    groups[at].length == series.length
-      and groups[at].channels.size == members.size
-      and every member, channel in members {
-        identical(groups[at].channels[member], series.channels[channel])
-      }
+    groups[at].length == series.length and identical(groups[at].channels, series.values_of(members))
   }
 }

@@ -4,7 +4,7 @@ import random { Rng }
 import ./cycles
 import ./iteration { Iteration, best_match }
 import ./keep { BadKeep, Keep }
-import ./rhythms { Rhythms }
+import ./rhythms { Rhythms, mismatch_between }
 import ./shifts
 
 // What was done to a channel.
@@ -24,6 +24,7 @@ pub type Group {
   rhythms: Rhythms,
 }
   claim every values in @channels { values.size == @length }
+  claim identical(@rhythms, Rhythms.of(@channels, @length))
 
 pub data Scrambled { channels: List<List<F64>>, mismatch: F64, change: Change }
 
@@ -42,7 +43,7 @@ pub fn Group.scrambled(self, keep: Keep, edit rng: Rng) -> Scrambled {
   claim succeeds or keep is :rhythms
   claim if succeeds { result.is_made_from(@channels, keep) }
   claim if succeeds {
-    identical(result.mismatch, @rhythms.compare(result.channels).mismatch)
+    identical(result.mismatch, mismatch_between(@channels, result.channels, @length))
   }
 
   match keep {

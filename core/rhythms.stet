@@ -90,3 +90,7 @@ fn spectra_of(
     member => transform.spectrum(scales[member].standardized(channels[member])),
   )
 }
+
+pub spec fn mismatch_between(originals: [List<F64>], others: [List<F64>], length: Size) -> F64 {
+  Rhythms.of(originals, length).compare(others).mismatch
+}

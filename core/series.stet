@@ -156,6 +156,10 @@ fn declared_places(linked: [List<Int>], channel_count: Size) -> List<Place?> fai
   places
 }
 
+pub spec fn Series.values_of(self, members: [Int]) -> [List<F64>] {
+  members.map(channel => @channels[channel])
+}
+
 pub spec fn Series.are_linked(self, a: Int, b: Int) -> Bool {
   0 <= a < @places.size and 0 <= b < @places.size and @places[a].group == @places[b].group
 }

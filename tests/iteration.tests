@@ -1,6 +1,6 @@
 import surrogates { BadKeep, Channel, Iteration }
 import ./model
-import ./samples { linked_stand_in, stand_ins, wandering }
+import ./samples { linked_stand_in, skewed, stand_ins, wandering }
 
 fn iterated(values: [F64], max_steps: Int, seed: Int = 1) -> Channel {
   stand_ins(values, :values_and_rhythms(max_steps), 1, seed)[0]
@@ -9,10 +9,6 @@ fn iterated(values: [F64], max_steps: Int, seed: Int = 1) -> Channel {
 fn steps_of(channel: Channel) -> Iteration {
   :iterated(steps) = channel.change else panic("the channel wasn't iterated")
   steps
-}
-
-fn skewed(length: Size, seed: Int) -> List<F64> {
-  wandering(length, seed).map(x => (x / 4.0).exp())
 }
 
 test "a look-alike has the same values and nearly the same rhythms, but isn't the original" {

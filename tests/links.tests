@@ -1,18 +1,11 @@
 // Which channels move together, and which don't.
 
 import random
-import surrogates { Keep, Series }
-import ./samples { ramp, wandering }
+import surrogates { Series }
+import ./samples { every_keep, ramp, wandering }
 
 test "copies of a channel stay alike just where they're linked, whatever is kept" {
-  keep = each(
-    Keep.sequence(1),
-    Keep.cycles([0, 3, 7, 12, 18, 25, 30]),
-    Keep.seasons(3),
-    Keep.rhythms,
-    Keep.values_and_rhythms(5),
-  )
-
+  keep = each(every_keep())
   series = Series.new(List.filled(8, wandering(30, 1)), linked: [[5, 0, 3], [], [6, 1], [7]])
   link_of = ["a", "b", "c", "a", "d", "a", "b", "e"]
   var rng = random.new(1)

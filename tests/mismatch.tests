@@ -1,5 +1,7 @@
+import random
+import surrogates { Series }
 import ./model
-import ./samples { linked_stand_in, stand_ins, wandering }
+import ./samples { every_keep, linked_stand_in, skewed, stand_ins, wandering }
 
 test "a circular shift has the original's rhythms" {
   channels = [wandering(47, 1), wandering(47, 2)]
@@ -35,4 +37,28 @@ test "a constant channel matches, and doesn't hide its partner's mismatch" {
   values = wandering(30, 1)
   alone = stand_ins(values, :seasons(1), 1)[0].mismatch
   expect linked_stand_in([constant, values], :seasons(1))[1].mismatch == alone
+}
+
+test "each link and each lone channel gets the model's mismatch, whatever is kept" (seed: Int) {
+  length = each(30, 31)
+  originals = List.filled_by(6, channel => skewed(length, channel).map(x => 10.0.powi(channel) * x))
+  series = Series.new(originals, linked: [[5, 0, 3], [4, 1]])
+  groups: List<List<Int>> = [[0, 3, 5], [1, 4], [2]]
+  var rng = random.new(seed)
+
+  // Five steps run out, and a thousand settle.
+  for keep in every_keep() + [:values_and_rhythms(1000)] {
+    channels = surrogates.make(series, keep, 2, edit rng).surrogates[1].channels
+    for members in groups {
+      expected = model.linked_mismatch(
+        members.map(at => originals[at]),
+        members.map(at => channels[at].values),
+      )
+
+      // The model subtracts squares, so near 0 only its square is accurate.
+      for at in members {
+        expect channels[at].mismatch.powi(2).is_near(expected.powi(2), 1e-13)
+      }
+    }
+  }
 }

@@ -20,6 +20,11 @@ pub fn linked_stand_in(channels: [List<F64>], keep: Keep, seed: Int = 1) -> List
   surrogates.make(series, keep, 1, edit rng).surrogates[0].channels
 }
 
+// One request of each kind, for a series of at least 30 samples.
+pub fn every_keep() -> List<Keep> {
+  [:sequence(1), :cycles([0, 3, 7, 12, 18, 25, 30]), :seasons(3), :rhythms, :values_and_rhythms(5)]
+}
+
 // A signal that changes slowly, since each sample keeps most of the one before.
 pub fn wandering(length: Size, seed: Int) -> List<F64> {
   var rng = random.new(seed), level = 0.0
@@ -27,4 +32,8 @@ pub fn wandering(length: Size, seed: Int) -> List<F64> {
     level = 0.9 * level + rng.normal()
     level
   })
+}
+
+pub fn skewed(length: Size, seed: Int) -> List<F64> {
+  wandering(length, seed).map(x => (x / 4.0).exp())
 }
