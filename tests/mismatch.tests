@@ -1,7 +1,7 @@
 import random
 import surrogates { Series }
 import ./model
-import ./samples { every_keep, linked_stand_in, skewed, stand_ins, wandering }
+import ./samples { every_keep, linked_stand_in, six_channels, stand_ins, wandering }
 
 test "a circular shift has the original's rhythms" {
   channels = [wandering(47, 1), wandering(47, 2)]
@@ -41,7 +41,7 @@ test "a constant channel matches, and doesn't hide its partner's mismatch" {
 
 test "each link and each lone channel gets the model's mismatch, whatever is kept" (seed: Int) {
   length = each(30, 31)
-  originals = List.filled_by(6, channel => skewed(length, channel).map(x => 10.0.powi(channel) * x))
+  originals = six_channels(length)
   series = Series.new(originals, linked: [[5, 0, 3], [4, 1]])
   groups: List<List<Int>> = [[0, 3, 5], [1, 4], [2]]
   var rng = random.new(seed)

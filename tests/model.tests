@@ -69,6 +69,36 @@ pub fn step(original: [F64], current: [F64]) -> List<F64> {
     }
   }
 
+  ranked_like(original, shape)
+}
+
+// Their step for several channels. Each frequency of the originals is turned by one angle, the one
+// that brings them closest to the current channels.
+pub fn linked_step(originals: [List<F64>], currents: [List<F64>]) -> List<List<F64>> {
+  length = originals[0].size
+  var shapes = List.filled(originals.size, List.filled(length, 0.0))
+  for k in 1..length {
+    waves = originals.map(original => wave(standardized(original, original), k))
+    var re = 0.0, im = 0.0
+    for member, (a, a_phase) in waves {
+      (b, b_phase) = wave(standardized(currents[member], originals[member]), k)
+      re += a * b * (b_phase - a_phase).cos()
+      im += a * b * (b_phase - a_phase).sin()
+    }
+
+    for member, (amplitude, phase) in waves {
+      for t in 0..length {
+        shapes[member][t] += amplitude
+          * (tau * F64(k * t) / F64(length) + phase + im.atan2(re)).cos()
+      }
+    }
+  }
+
+  List.filled_by(originals.size, member => ranked_like(originals[member], shapes[member]))
+}
+
+// Returns the original's values, in the same order of size as the shape's.
+pub fn ranked_like(original: [F64], shape: [F64]) -> List<F64> {
   ascending = original.sorted()
   shape.map(height => ascending[shape.count(other => other < height)])
 }

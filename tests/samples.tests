@@ -37,3 +37,8 @@ pub fn wandering(length: Size, seed: Int) -> List<F64> {
 pub fn skewed(length: Size, seed: Int) -> List<F64> {
   wandering(length, seed).map(x => (x / 4.0).exp())
 }
+
+// Unrelated channels, each in units of its own.
+pub fn six_channels(length: Size) -> List<List<F64>> {
+  List.filled_by(6, channel => skewed(length, channel).map(x => 10.0.powi(channel) * x))
+}
