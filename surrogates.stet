@@ -5,7 +5,7 @@ pub module
 
 import random { Rng }
 import ./core/ends
-import ./core/group { Group, Scrambled, is_kept }
+import ./core/group { Group, Scrambled, is_kept, share_phase_shifts }
 import ./core/iteration
 import ./core/keep as keeping
 import ./core/rhythms { mismatch_between }
@@ -50,6 +50,10 @@ pub fn make(series: Series, keep: Keep, count: Size, edit rng: Rng) -> Batch fai
     every surrogate in result.surrogates { surrogate.is_measured_against(series) }
   }
 
+  claim if succeeds {
+    every surrogate in result.surrogates { surrogate.keeps_links(series, keep) }
+  }
+
   claim if succeeds { are_warnings_for(result.warnings, series.channels) }
 
   keep.check(series.length)
@@ -86,10 +90,15 @@ fn make_one(series: Series, groups: [Group], keep: Keep, edit rng: Rng) -> Surro
   claim succeeds or keep is :rhythms
   claim if succeeds { result.stands_in_for(series, keep) }
   claim if succeeds { result.is_measured_against(series) }
+  claim if succeeds { result.keeps_links(series, keep) }
 
   var parts = List<Scrambled>()
   for at, linked in groups {
     invariant parts.size == at
+    invariant every done, part in parts {
+      share_phase_shifts(keep, groups[done].channels, part.channels)
+    }
+
     invariant every done, part in parts { part.is_made_from(groups[done].channels, keep) }
     invariant every done, part in parts {
       identical(
@@ -127,6 +136,13 @@ pub spec fn Surrogate.stands_in_for(self, series: Series, keep: Keep) -> Bool {
         if series.are_linked(a, b) { identical(first.change, second.change) }
       }
     }
+}
+
+// Where phases were scrambled, the channels of each link got the same phase shifts.
+pub spec fn Surrogate.keeps_links(self, series: Series, keep: Keep) -> Bool {
+  @channels.size == series.channels.size and every members in series.groups {
+    share_phase_shifts(keep, series.values_of(members), @values_of(members))
+  }
 }
 
 // Each mismatch compares the values that are returned with the originals, for just its own group.

@@ -25,6 +25,8 @@ pub fn Fourier.new(length: Size) -> Fourier {
 
 // Item k of the result is the sum of samples[t] * e^(-2 pi i k t / n).
 pub fn Fourier.forward(self, take samples: List<Complex>) -> List<Complex> {
+  claim result.size == (old samples).size
+
   match self {
     :factored(passes) => passes.forward(samples)
     :convolved(chirp) => chirp.forward(samples)

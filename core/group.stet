@@ -1,10 +1,11 @@
 // Scrambles one group of linked channels. Each random choice is made once, for the whole group.
 
 import random { Rng }
+import ./complex { Complex }
 import ./cycles
 import ./iteration { Iteration, best_match }
 import ./keep { BadKeep, Keep }
-import ./rhythms { Rhythms, mismatch_between }
+import ./rhythms { Rhythms, channels_are_rephased_alone, is_rephased, mismatch_between }
 import ./shifts
 
 // What was done to a channel.
@@ -25,6 +26,7 @@ pub type Group {
 }
   claim every values in @channels { values.size == @length }
   claim identical(@rhythms, Rhythms.of(@channels, @length))
+  claim @rhythms.is_of(@channels)
 
 pub data Scrambled { channels: List<List<F64>>, mismatch: F64, change: Change }
 
@@ -42,6 +44,7 @@ pub fn Group.scrambled(self, keep: Keep, edit rng: Rng) -> Scrambled {
 
   claim succeeds or keep is :rhythms
   claim if succeeds { result.is_made_from(@channels, keep) }
+  claim if succeeds { share_phase_shifts(keep, @channels, result.channels) }
   claim if succeeds {
     identical(result.mismatch, mismatch_between(@channels, result.channels, @length))
   }
@@ -85,8 +88,18 @@ fn Group.shuffled_by_period(self, period: Size, edit rng: Rng) -> Scrambled {
 }
 
 fn Group.rephased(self, edit rng: Rng) -> Scrambled fails BadKeep {
+  claim if succeeds { result.is_made_from(@channels, :rhythms) }
+  claim if succeeds { share_phase_shifts(:rhythms, @channels, result.channels) }
+
   phase_shifts = @rhythms.random_phase_shifts(edit rng)
   channels = List.filled_by(@channels.size, member => @rhythms.rephased(member, phase_shifts))
+  prove every member, values in channels {
+    values.size == @length and is_rephased(values, @channels[member], phase_shifts)
+  } by {
+    channels_are_rephased_alone(@rhythms, @channels, member, phase_shifts)
+  }
+
+  prove are_rephased(channels, @channels, phase_shifts)
   if not channels.all(values => values.all(x => x.is_finite())) { fail :values_too_large }
   @measured(channels, :rephased)
 }
@@ -129,7 +142,29 @@ pub spec fn is_kept(
     :seasons(period) =>
       change is :reordered(order) and cycles.keeps_seasons(after, before, period, order)
     :rhythms => change is :rephased
+      and after.size == before.size
+      and every x in after { x.is_finite() }
     :values_and_rhythms(max_steps) =>
       change is :iterated(steps) and steps.accounts_for(mismatch, max_steps)
   }
+}
+
+// One list of phase shifts accounts for all of the channels.
+pub spec fn share_phase_shifts(keep: Keep, before: [List<F64>], after: [List<F64>]) -> Bool {
+  opaque
+
+  match keep {
+    :rhythms => any phase_shifts: List<Complex> { are_rephased(after, before, phase_shifts) }
+    :values_and_rhythms(_) => any phase_shifts: List<Complex> {
+      iteration.is_step(after, before, phase_shifts)
+    }
+
+    // These have no phase shifts, and their `Change` says all that was done.
+    :sequence(_) | :cycles(_) | :seasons(_) => true
+  }
+}
+
+spec fn are_rephased(after: [List<F64>], before: [List<F64>], phase_shifts: [Complex]) -> Bool {
+  after.size == before.size
+    and every member, values in before { is_rephased(after[member], values, phase_shifts) }
 }

@@ -4,7 +4,7 @@
 
 import ./complex { Complex }
 import ./ranks
-import ./rhythms { Comparison, Rhythms }
+import ./rhythms { Comparison, Rhythms, standard_rephased_alone }
 
 pub type Ending =
   // The last step didn't improve the match.
@@ -25,17 +25,21 @@ pub fn best_match(
   max_steps: Int,
 ) -> (Attempt, Iteration) {
   require max_steps >= 1
+  proved require rhythms.is_of(originals)
 
   claim result.0.is_of(originals, rhythms)
   claim result.1.accounts_for(result.0.comparison.mismatch, max_steps)
+  claim any common: List<Complex> { is_step(result.0.channels, originals, common) }
 
   ascending = originals.map(values => values.sorted())
   var best = step(ascending, rhythms, phase_shifts)
+  spec var used = copy phase_shifts
   var mismatches: List<F64> = [best.comparison.mismatch]
   while mismatches.size < max_steps {
     invariant 1 <= mismatches.size <= max_steps and keep_falling(mismatches)
     invariant identical(best.comparison.mismatch, mismatches[mismatches.size - 1])
     invariant every seen in mismatches { not (seen < best.comparison.mismatch) }
+    invariant is_step(best.channels, originals, used)
     decreases max_steps - mismatches.size
 
     next = step(ascending, rhythms, best.comparison.phase_shifts)
@@ -47,6 +51,7 @@ pub fn best_match(
       return (best, Iteration { ending: :settled, mismatches })
     }
 
+    spec used = best.comparison.phase_shifts
     best = next
   }
 
@@ -55,6 +60,14 @@ pub fn best_match(
 
 fn step(ascending: [List<F64>], rhythms: Rhythms, phase_shifts: [Complex]) -> Attempt {
   claim result.is_of(ascending, rhythms)
+
+  // Every step gives all of the channels the same phase shifts, and not just the one that's
+  // returned.
+  claim every originals: List<List<F64>> {
+    if rhythms.is_of(originals) and identical(ascending, originals.map(values => values.sorted())) {
+      is_step(result.channels, originals, phase_shifts)
+    }
+  }
 
   channels = List.filled_by(ascending.size, member => {
     ranks.arranged_like(ascending[member], rhythms.standard_rephased(member, phase_shifts))
@@ -69,6 +82,21 @@ pub spec fn Attempt.is_of(self, originals: [List<F64>], rhythms: Rhythms) -> Boo
   @channels.size == originals.size
     and (every member, values in @channels { is_permutation(values, originals[member]) })
     and identical(@comparison, rhythms.compare(@channels))
+}
+
+// Each channel has its own values, ranked like its original with these same phase shifts.
+pub spec fn is_step(after: [List<F64>], before: [List<F64>], phase_shifts: [Complex]) -> Bool {
+  opaque
+
+  after.size == before.size and every member, values in before {
+    step_alone(values, phase_shifts) returns _
+      and identical(after[member], step_alone(values, phase_shifts))
+  }
+}
+
+// Only claims call this.
+fn step_alone(values: [F64], phase_shifts: [Complex]) -> List<F64> {
+  ranks.arranged_like(values.sorted(), standard_rephased_alone(values, phase_shifts))
 }
 
 // `mismatch` is the best that was seen, and the ending is what the steps show.

@@ -6,10 +6,12 @@ import ./fourier { Fourier }
 
 // An even length is transformed in half the time, by packing each two samples into one number.
 // `twiddles` is for unpacking them.
-pub type RealFourier { length: Size, inner: Fourier, twiddles: List<Complex> }
+pub type RealFourier { pub readonly length: Size, inner: Fourier, twiddles: List<Complex> }
 
 pub fn RealFourier.new(length: Size) -> RealFourier {
   require length >= 1
+
+  claim result.length == length
 
   if length % 2 == 1 {
     return RealFourier { length, inner: Fourier.new(length), twiddles: [] }
@@ -41,6 +43,8 @@ pub fn RealFourier.spectrum(self, values: [F64]) -> List<Complex> {
 // Undoes `spectrum`. A forward transform between two conjugations is an inverse one.
 pub fn RealFourier.values(self, spectrum: [Complex]) -> List<F64> {
   require spectrum.size == @length / 2 + 1
+
+  claim result.size == @length
 
   half = @length / 2
   factor = 1.0 / F64(@length)

@@ -20,6 +20,10 @@ pub type Rhythms {
 pub data Comparison { mismatch: F64, phase_shifts: List<Complex> }
 
 pub fn Rhythms.of(channels: [List<F64>], length: Size) -> Rhythms {
+  proved require every values in channels { values.size == length }
+
+  claim result.is_of(channels)
+
   transform = RealFourier.new(length)
   scales = channels.map(values => Scale.of(values))
   spectra = spectra_of(channels, scales, transform)
@@ -74,8 +78,11 @@ pub fn Rhythms.rephased(self, member: Size, phase_shifts: [Complex]) -> List<F64
 
 // The same in standard deviations, which can't overflow.
 pub fn Rhythms.standard_rephased(self, member: Size, phase_shifts: [Complex]) -> List<F64> {
-  original = @spectra[member]
-  @transform.values(List.filled_by(original.size, k => original[k].times(phase_shifts[k])))
+  @transform.values(turned(@spectra[member], phase_shifts))
+}
+
+fn turned(spectrum: [Complex], phase_shifts: [Complex]) -> List<Complex> {
+  List.filled_by(spectrum.size, k => spectrum[k].times(phase_shifts[k]))
 }
 
 fn spectra_of(
@@ -93,4 +100,58 @@ fn spectra_of(
 
 pub spec fn mismatch_between(originals: [List<F64>], others: [List<F64>], length: Size) -> F64 {
   Rhythms.of(originals, length).compare(others).mismatch
+}
+
+// `after` is what these phase shifts make of `before`, whatever it's linked to.
+pub spec fn is_rephased(after: [F64], before: [F64], phase_shifts: [Complex]) -> Bool {
+  opaque
+
+  rephased_alone(before, phase_shifts) returns _
+    and identical(after, rephased_alone(before, phase_shifts))
+}
+
+// Only claims call these three. They see one channel, so they can't treat a link's members unalike.
+fn rephased_alone(values: [F64], phase_shifts: [Complex]) -> List<F64> {
+  Scale.of(values).in_units(standard_rephased_alone(values, phase_shifts))
+}
+
+pub fn standard_rephased_alone(values: [F64], phase_shifts: [Complex]) -> List<F64> {
+  RealFourier.new(values.size).values(turned(spectrum_alone(values), phase_shifts))
+}
+
+fn spectrum_alone(values: [F64]) -> List<Complex> {
+  RealFourier.new(values.size).spectrum(Scale.of(values).standardized(values))
+}
+
+// What's stored for each channel comes from that channel alone.
+pub spec fn Rhythms.is_of(self, channels: [List<F64>]) -> Bool {
+  @scales.size == channels.size
+    and @spectra.size == channels.size
+    and every member, values in channels {
+      values.size >= 1
+        and RealFourier.new(values.size) returns _
+        and identical(@transform, RealFourier.new(values.size))
+        and Scale.of(values) returns _
+        and identical(@scales[member], Scale.of(values))
+        and spectrum_alone(values) returns _
+        and identical(@spectra[member], spectrum_alone(values))
+    }
+}
+
+pub proof fn channels_are_rephased_alone(
+  rhythms: Rhythms,
+  channels: [List<F64>],
+  member: Size,
+  phase_shifts: [Complex],
+) {
+  require member < channels.size, rhythms.is_of(channels)
+
+  claim if rhythms.standard_rephased(member, phase_shifts) returns shape {
+    standard_rephased_alone(channels[member], phase_shifts) returns _
+      and identical(shape, standard_rephased_alone(channels[member], phase_shifts))
+  }
+
+  claim if rhythms.rephased(member, phase_shifts) returns values {
+    values.size == channels[member].size and is_rephased(values, channels[member], phase_shifts)
+  }
 }
