@@ -39,8 +39,10 @@ pub data Channel {
 
 // Makes `count` surrogates. Calls that share an Rng give the same ones as a single larger call, so
 // a batch that's too big for memory can be made in parts.
-pub fn make(series: Series, keep: Keep, count: Size, edit rng: Rng) -> Batch fails BadKeep {
+pub fn make(series: Series, keep: Keep, count: Size, edit rng: Rng) -> Batch fails BadKeep
+    uses nothing {
   claim if keep is not :rhythms { succeeds == keep.fits(series.length) }
+  claim if keep is :rhythms { succeeds or fails :values_too_large }
   claim if succeeds {
     result.surrogates.size == count
       and every surrogate in result.surrogates { surrogate.stands_in_for(series, keep) }
@@ -87,7 +89,7 @@ fn bad_joins(series: Series) -> List<BadJoin> {
 fn make_one(series: Series, groups: [Group], keep: Keep, edit rng: Rng) -> Surrogate {
   proved require keep.fits(series.length) and are_groups_of(groups, series)
 
-  claim succeeds or keep is :rhythms
+  claim succeeds or (keep is :rhythms and fails BadKeep.values_too_large)
   claim if succeeds { result.stands_in_for(series, keep) }
   claim if succeeds { result.is_measured_against(series) }
   claim if succeeds { result.keeps_links(series, keep) }

@@ -42,7 +42,7 @@ pub fn Group.new(take channels: List<List<F64>>, length: Size) -> Group {
 pub fn Group.scrambled(self, keep: Keep, edit rng: Rng) -> Scrambled {
   proved require keep.fits(@length)
 
-  claim succeeds or keep is :rhythms
+  claim succeeds or (keep is :rhythms and fails BadKeep.values_too_large)
   claim if succeeds { result.is_made_from(@channels, keep) }
   claim if succeeds { share_phase_shifts(keep, @channels, result.channels) }
   claim if succeeds {

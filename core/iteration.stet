@@ -29,6 +29,7 @@ pub fn best_match(
 
   claim result.0.is_of(originals, rhythms)
   claim result.1.accounts_for(result.0.comparison.mismatch, max_steps)
+  claim step.calls.size == result.1.mismatches.size
   claim any common: List<Complex> { is_step(result.0.channels, originals, common) }
 
   ascending = originals.map(values => values.sorted())
@@ -40,6 +41,7 @@ pub fn best_match(
     invariant identical(best.comparison.mismatch, mismatches[mismatches.size - 1])
     invariant every seen in mismatches { not (seen < best.comparison.mismatch) }
     invariant is_step(best.channels, originals, used)
+    invariant step.calls.size == mismatches.size
     decreases max_steps - mismatches.size
 
     next = step(ascending, rhythms, best.comparison.phase_shifts)
