@@ -1,6 +1,12 @@
 # Notes
 
 ## Open questions about the spec
+- **Which gives way when an iteration can't both keep the rhythms and scramble?** With several linked,
+  skewed channels, the best match that it finds is nearly a circular shift of the original (README.md
+  has figures). We keep what the caller chose, and report the `likeness`. Nothing is refused, and
+  there's no warning, since what chance gives depends on the series. We tried holding each step away
+  from shifts. On README.md's eight channels, that took the first one's likeness from 0.92 to 0.41,
+  but the mismatch from 0.05 to 0.27.
 - **What are "the same shifts" when values are restored?** Linked channels get the same phase shifts
   at every step of an iteration, but each then has its own values put back, by its own ranks. So
   their timing against each other is kept only approximately, and the mismatch counts what's lost.
@@ -13,11 +19,12 @@
 1. A surrogate that keeps my values is an exact rearrangement of them: none is lost, repeated or
    rounded.
 2. Shuffling never splits one of my cycles, and keeping seasons never moves a value to another season.
-3. Channels that I declared linked receive the same shifts.
+3. Channels that I declared linked receive the same shifts, and the others are scrambled separately.
 4. Iteration gives me the best match that it saw, and says truly whether it settled or ran out of steps.
-5. The mismatch that I'm told is that of the surrogate that I'm given.
+5. The mismatch and the likeness that I'm told are those of the surrogate that I'm given.
 6. I'm warned when my series' two ends join badly.
 7. The same series and the same random numbers give me the same surrogates.
+8. A valid series is accepted, and so is a request within the limits below, unless a new value overflows.
 
 ## Other rules
 - A request is refused if it leaves nothing to scramble. `min_shift` and `period` run from 1 to half
@@ -29,5 +36,6 @@
 - `min_shift` is measured from a channel's own original. Two channels that aren't linked may still
   get nearly the same shift by chance.
 - Every channel of a series has the same cycle boundaries. Channels with their own need their own call.
-- A constant channel is returned as it is, gets no warning, and doesn't count in a linked mismatch.
+- A constant channel is returned as it is, gets no warning, and doesn't count in a linked mismatch
+  or likeness. Alone, it gets 0 for both.
 - A channel gets at most one warning, and a jump is reported ahead of a bend.

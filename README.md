@@ -23,7 +23,9 @@ fn main() {
   for surrogate in batch.surrogates {
     channel = surrogate.channels[0]
     Console.print("{channel.values}, mismatch {channel.mismatch.to_fixed(3)}")
-    if channel.change is :iterated(steps) { Console.print("  {steps.ending}") }
+    if channel.change is :iterated(steps) {
+      Console.print("  {steps.ending}, likeness {steps.likeness.to_fixed(2)}")
+    }
   }
 }
 ```
@@ -42,9 +44,9 @@ any length from 2 up will do. demo/main.stet is a whole significance test, which
 | `:values_and_rhythms(max_steps)` | The values exactly, and the rhythms nearly | Scrambling phases, then restoring values and rhythms in turn (IAAFT) | `:iterated(steps)` |
 
 Samples outside the boundaries, or in an unfinished last period, stay in place. An iteration's
-`steps.ending` is `:settled` or `:out_of_steps`, and `steps.mismatches` has the mismatch after each
-step. A series that can't be used fails with a `BadSeries`, and a request that can't be met with a
-`BadKeep`.
+`steps.ending` is `:settled` or `:out_of_steps`, `steps.mismatches` has the mismatch after each step,
+and `steps.likeness` says how like the original the result is. A series that can't be used fails
+with a `BadSeries`, and a request that can't be met with a `BadKeep`.
 
 ## Reading the result
 - **`mismatch`** is the root mean square distance to the nearest series that has exactly the
@@ -56,7 +58,24 @@ step. A series that can't be used fails with a `BadSeries`, and a request that c
   that break gets into the surrogates. Trim the series or remove its trend. A count of 0 gets just
   the warnings.
 - **A surrogate can be the original again,** or a shift of it, by chance. That's likely with only a
-  few cycles, or when iterating a very short or purely periodic series.
+  few cycles, or when iterating a very short, spiky or purely periodic series.
+- **Iterating several linked, skewed channels leads back toward a shift of the original,** even in a
+  long series, so read `steps.likeness` as well as the mismatch. It's the highest correlation of any
+  channel of the link with any circular shift of its original, and near 1, little was scrambled. A
+  call with `max_steps` of 1 shows what chance alone gives. If yours is well above that, link fewer
+  channels, or take the skew out with logarithms and keep their rhythms instead. Fewer steps help
+  too, but raise the mismatch.
+
+These are medians for unrelated channels of 1,024 samples, where x keeps 0.9 of its last value and
+adds standard normal noise:
+
+| Linked channels | Values | `max_steps` | Likeness | Mismatch |
+|-|-|-|-|-|
+| 8 | x | 1000 | 0.42 | 0.013 |
+| 1 | exp(x / 3) | 1000 | 0.41 | 0.018 |
+| 2 | exp(x / 3) | 1000 | 0.43 | 0.06 |
+| 8 | exp(x / 3) | 1000 | **0.96** | 0.036 |
+| 8 | exp(x / 3) | 10 | 0.59 | **0.32** |
 
 On one core, a step of iteration takes about 0.1 ms for 1,000 samples and 0.2 s for a million, and
 about three times as long if the length has a prime factor over 43.

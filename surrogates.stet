@@ -5,10 +5,9 @@ pub module
 
 import random { Rng }
 import ./core/ends
-import ./core/group { Group, Scrambled, is_kept, share_phase_shifts }
+import ./core/group { Group, Scrambled, is_kept, is_measured, share_phase_shifts }
 import ./core/iteration
 import ./core/keep as keeping
-import ./core/rhythms { mismatch_between }
 import ./core/series as checked
 
 pub type Series = checked.Series
@@ -103,10 +102,7 @@ fn make_one(series: Series, groups: [Group], keep: Keep, edit rng: Rng) -> Surro
 
     invariant every done, part in parts { part.is_made_from(groups[done].channels, keep) }
     invariant every done, part in parts {
-      identical(
-        part.mismatch,
-        mismatch_between(groups[done].channels, part.channels, series.length),
-      )
+      is_measured(groups[done].channels, part.channels, series.length, part.mismatch, part.change)
     }
 
     parts.push(linked.scrambled(keep, edit rng))
@@ -147,13 +143,16 @@ pub spec fn Surrogate.keeps_links(self, series: Series, keep: Keep) -> Bool {
   }
 }
 
-// Each mismatch compares the values that are returned with the originals, for just its own group.
+// Each figure compares the values that are returned with the originals, for just its own group.
 pub spec fn Surrogate.is_measured_against(self, series: Series) -> Bool {
   @channels.size == series.channels.size and every members in series.groups {
     every channel in members {
-      identical(
+      is_measured(
+        series.values_of(members),
+        @values_of(members),
+        series.length,
         @channels[channel].mismatch,
-        mismatch_between(series.values_of(members), @values_of(members), series.length),
+        @channels[channel].change,
       )
     }
   }

@@ -5,7 +5,7 @@ import ./complex { Complex }
 import ./cycles
 import ./iteration { Iteration, best_match }
 import ./keep { BadKeep, Keep }
-import ./rhythms { Rhythms, channels_are_rephased_alone, is_rephased, mismatch_between }
+import ./rhythms { Rhythms, channels_are_rephased_alone, is_rephased }
 import ./shifts
 
 // What was done to a channel.
@@ -46,7 +46,7 @@ pub fn Group.scrambled(self, keep: Keep, edit rng: Rng) -> Scrambled {
   claim if succeeds { result.is_made_from(@channels, keep) }
   claim if succeeds { share_phase_shifts(keep, @channels, result.channels) }
   claim if succeeds {
-    identical(result.mismatch, mismatch_between(@channels, result.channels, @length))
+    is_measured(@channels, result.channels, @length, result.mismatch, result.change)
   }
 
   match keep {
@@ -147,6 +147,19 @@ pub spec fn is_kept(
     :values_and_rhythms(max_steps) =>
       change is :iterated(steps) and steps.accounts_for(mismatch, max_steps)
   }
+}
+
+// The mismatch, and an iteration's likeness, are those of `after` against `before`.
+pub spec fn is_measured(
+  before: [List<F64>],
+  after: [List<F64>],
+  length: Size,
+  mismatch: F64,
+  change: Change,
+) -> Bool {
+  original = Rhythms.of(before, length)
+  identical(mismatch, original.compare(after).mismatch)
+    and if change is :iterated(steps) { identical(steps.likeness, original.likeness(after)) }
 }
 
 // One list of phase shifts accounts for all of the channels.

@@ -12,8 +12,15 @@ pub type Ending =
   // Every step that was allowed improved the match.
   | out_of_steps
 
-// `mismatches` has the mismatch after each step.
-pub data Iteration { ending: Ending, mismatches: List<F64> }
+pub data Iteration {
+  ending: Ending,
+  // The mismatch after each step.
+  mismatches: List<F64>,
+  // The result's highest correlation with any circular shift of the original. A shift is a perfect
+  // match, so the steps can lead back to one, and then this is near 1 and little is scrambled.
+  // Linked channels share the highest of their figures.
+  likeness: F64,
+}
 
 pub data Attempt { channels: List<List<F64>>, comparison: Comparison }
 
@@ -29,6 +36,7 @@ pub fn best_match(
 
   claim result.0.is_of(originals, rhythms)
   claim result.1.accounts_for(result.0.comparison.mismatch, max_steps)
+  claim identical(result.1.likeness, rhythms.likeness(result.0.channels))
   claim step.calls.size == result.1.mismatches.size
   claim any common: List<Complex> { is_step(result.0.channels, originals, common) }
 
@@ -50,14 +58,24 @@ pub fn best_match(
     // Both halves of a step move to the nearest point, so only rounding can make one worse. Waiting
     // for the arrangement to repeat instead could go on for ever, among those that tie.
     if not (next.comparison.mismatch < best.comparison.mismatch) {
-      return (best, Iteration { ending: :settled, mismatches })
+      return reported(best, rhythms, :settled, mismatches)
     }
 
     spec used = best.comparison.phase_shifts
     best = next
   }
 
-  (best, Iteration { ending: :out_of_steps, mismatches })
+  reported(best, rhythms, :out_of_steps, mismatches)
+}
+
+fn reported(
+  take best: Attempt,
+  rhythms: Rhythms,
+  ending: Ending,
+  take mismatches: List<F64>,
+) -> (Attempt, Iteration) {
+  likeness = rhythms.likeness(best.channels)
+  (best, Iteration { ending, mismatches, likeness })
 }
 
 fn step(ascending: [List<F64>], rhythms: Rhythms, phase_shifts: [Complex]) -> Attempt {

@@ -57,6 +57,21 @@ pub fn Rhythms.compare(self, channels: [List<F64>]) -> Comparison {
   Comparison { mismatch, phase_shifts }
 }
 
+// Returns the highest correlation of any of these channels with any circular shift of its original.
+// A constant channel has none, and counts as 0.
+pub fn Rhythms.likeness(self, channels: [List<F64>]) -> F64 {
+  var highest = 0.0
+  for member, original in @spectra {
+    spectrum = @transform.spectrum(@scales[member].standardized(channels[member]))
+
+    // Transformed back, this has a sum of products for each shift.
+    cross = List.filled_by(original.size, k => spectrum[k].times(original[k].conjugate()))
+    for sum in @transform.values(cross) { highest = max(highest, sum / F64(@length)) }
+  }
+
+  highest
+}
+
 pub fn Rhythms.random_phase_shifts(self, edit rng: Rng) -> List<Complex> {
   var phase_shifts: List<Complex> = [Complex { re: 1.0 }]
   for k in 1..=@length / 2 {
@@ -96,10 +111,6 @@ fn spectra_of(
     scales.size,
     member => transform.spectrum(scales[member].standardized(channels[member])),
   )
-}
-
-pub spec fn mismatch_between(originals: [List<F64>], others: [List<F64>], length: Size) -> F64 {
-  Rhythms.of(originals, length).compare(others).mismatch
 }
 
 // `after` is what these phase shifts make of `before`, whatever it's linked to.

@@ -1,14 +1,9 @@
-import surrogates { BadKeep, Channel, Iteration }
+import surrogates { BadKeep, Channel }
 import ./model
-import ./samples { linked_stand_in, skewed, stand_ins, wandering }
+import ./samples { linked_stand_in, skewed, stand_ins, steps_of, wandering }
 
 fn iterated(values: [F64], max_steps: Int, seed: Int = 1) -> Channel {
   stand_ins(values, :values_and_rhythms(max_steps), 1, seed)[0]
-}
-
-fn steps_of(channel: Channel) -> Iteration {
-  :iterated(steps) = channel.change else panic("the channel wasn't iterated")
-  steps
 }
 
 test "a look-alike has the same values and nearly the same rhythms, but isn't the original" {
@@ -40,8 +35,8 @@ test "each step is the textbook's, and the best of them is returned" {
     channel = iterated(values, max_steps, seed)
     expect channel.values == expected
     expect channel.mismatch.is_near(model.mismatch(values, expected), 1e-12)
-    expect steps_of(channel)
-      == Iteration { ending: :out_of_steps, mismatches: mismatches[..max_steps] }
+    expect steps_of(channel).ending == :out_of_steps
+    expect steps_of(channel).mismatches == mismatches[..max_steps]
     expected = model.step(values, expected)
   }
 

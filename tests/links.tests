@@ -3,7 +3,7 @@
 import random
 import surrogates { Channel, Keep, Series }
 import ./model
-import ./samples { every_keep, ramp, six_channels, wandering }
+import ./samples { every_keep, ramp, six_channels, steps_of, wandering }
 
 test "copies of a channel stay alike just where they're linked, whatever is kept" {
   keep = each(every_keep())
@@ -62,7 +62,7 @@ test "each link's steps are the textbook's, from its scrambled phases until it s
   linked = link.map(at => originals[at])
   scrambled = stand_in(originals, :rhythms, seed)
   settled = stand_in(originals, :values_and_rhythms(1000), seed)
-  :iterated(steps) = settled[link[0]].change else panic("the link wasn't iterated")
+  steps = steps_of(settled[link[0]])
 
   var expected = link.map(at => model.ranked_like(originals[at], scrambled[at].values))
   for done, mismatch in steps.mismatches {

@@ -58,6 +58,16 @@ pub fn correlation(a: [F64], b: [F64]) -> F64 {
   math.dot(standardized(a, a), standardized(b, b)) / F64(a.size)
 }
 
+// Returns the highest correlation with any circular shift of the original.
+pub fn likeness(original: [F64], other: [F64]) -> F64 {
+  var highest = -1.0
+  for shift in 0..original.size {
+    highest = max(highest, correlation(original[shift..] + original[..shift], other))
+  }
+
+  highest
+}
+
 // One step of IAAFT as Schreiber and Schmitz give it: the original's amplitudes on the current
 // phases, and then the original's values by rank.
 pub fn step(original: [F64], current: [F64]) -> List<F64> {

@@ -1,7 +1,7 @@
 // Series and shortcuts that the tests share.
 
 import random
-import surrogates { Channel, Keep, Series }
+import surrogates { Channel, Iteration, Keep, Series }
 
 // Each value is its own position, so it shows where it came from.
 pub fn ramp(length: Size) -> List<F64> { List.filled_by(length, at => F64(at)) }
@@ -18,6 +18,11 @@ pub fn linked_stand_in(channels: [List<F64>], keep: Keep, seed: Int = 1) -> List
   var rng = random.new(seed)
   series = Series.new(channels, linked: [List.filled_by(channels.size, channel => channel)])
   surrogates.make(series, keep, 1, edit rng).surrogates[0].channels
+}
+
+pub fn steps_of(channel: Channel) -> Iteration {
+  :iterated(steps) = channel.change else panic("the channel wasn't iterated")
+  steps
 }
 
 // One request of each kind, for a series of at least 30 samples.
