@@ -1,5 +1,5 @@
 import random
-import surrogates { BadKeep, Series }
+import surrogates { BadKeep, Keep, Series }
 import ./samples { ramp, stand_ins }
 
 test "uneven cycles come in every order, between ends that stay put" {
@@ -71,4 +71,14 @@ test "no value leaves its season" (length: Length, period: Period, seed: Int) {
 test "whole years trade places, and the unfinished one stays last" {
   seen = Set.of(stand_ins(ramp(5), :seasons(2), 20).map(channel => "{channel.values}"))
   expect seen == Set<Text>.of(["[0, 1, 2, 3, 4]", "[2, 3, 0, 1, 4]"])
+}
+
+// On average, a shuffle leaves one cycle where it was and one behind its old neighbor.
+test "hardly any of many cycles stay in place, or together" {
+  keep = each(Keep.seasons(2), Keep.cycles(List.filled_by(1001, cycle => 2 * cycle)))
+  for channel in stand_ins(ramp(2000), keep, 5) {
+    :reordered(order) = channel.change else panic("cycles weren't reordered")
+    expect order.count(at => order[at] == at) < 8
+    expect order.count(at => at > 0 and order[at] == order[at - 1] + 1) < 8
+  }
 }

@@ -29,6 +29,16 @@ test "each frequency's phase is spread round the circle, whatever the others are
   expect seen.size == 32 and seen.all((_, times) => 25 < times < 75)
 }
 
+test "no frequency of a long series keeps its phase" {
+  values = wandering(each(256, 257), 1)
+  channels = stand_ins(values, :rhythms, 25)
+  for k in 1..=128 {
+    phase = model.wave(values, k).1
+    turned_away = channels.count(channel => (model.wave(channel.values, k).1 - phase).cos() < 0.0)
+    expect 0 < turned_away < 25
+  }
+}
+
 test "linked channels get the same phase shifts" {
   length = each(20, 21)
   originals = [wandering(length, 1), wandering(length, 2)]

@@ -32,3 +32,10 @@ test "linked channels move together, and the others don't" {
     expect firsts[0] != firsts[1] and firsts[0] != firsts[2] and firsts[1] != firsts[2]
   }
 }
+
+test "a long series is shifted into each tenth of the circle about as often" {
+  firsts = stand_ins(ramp(1000), :sequence(1), 400).map(channel => channel.values[0])
+  for tenth in 0..10 {
+    expect 20 < firsts.count(x => (x / 100.0).floor() == F64(tenth)) < 60
+  }
+}
