@@ -81,22 +81,38 @@ On one core, a step of iteration takes about 0.1 ms for 1,000 samples and 0.2 s 
 about three times as long if the length has a prime factor over 43.
 
 ## What's proved, and what's tested
+Proved of `Series.new` and `Series.of`, for every call that doesn't panic:
+- A series is accepted just when it has a channel, all have the same number of finite samples and at
+  least two, and its links name only channels that exist, once each.
+- Two channels are linked just when one link names both.
+
 Proved of `make`, for every call that doesn't panic:
 - Except with `:rhythms`, each channel is an exact rearrangement of the original, and the call is
   refused only if the request is outside the limits in NOTES.md.
+- With `:rhythms`, each channel is finite and as long as the original. Overflow is checked on every
+  call, and is the only refusal. That ordinary values don't overflow is only tested.
 - A shift is circular, at least `min_shift` both ways, and the one that's reported.
 - A shuffle has every cycle once, in one piece, in the reported order. With `:seasons`, every value
   stays at its point in the period.
-- Channels that were declared linked get the same circular shift, or the same order of cycles.
-- An iteration takes at most `max_steps`, and none of the mismatches that it lists is lower than the
-  one that it returns. It says `:settled` when its last listed step was no improvement, and
-  `:out_of_steps` when it used every step and each improved on the one before.
+- Linked channels get the same circular shift, order of cycles or phase shifts. For phases, that
+  means that each is just what one common list of shifts would make of it alone, and in an iteration
+  that holds at every step. That the Fourier arithmetic shifts each phase, and keeps its strength,
+  is only tested.
+- An iteration takes at most `max_steps` and lists a mismatch for each step, and none of those is
+  lower than the one that it returns. It says `:settled` when its last listed step was no
+  improvement, and `:out_of_steps` when it used every step and each improved on the one before.
+- A channel's mismatch and likeness are measured on the values that are returned, against the
+  originals of just that channel and those linked to it. The two formulas are only tested.
+- A channel gets one warning if its jump or its bend measures over three times the usual, and
+  otherwise none. The warning has that ratio, and a jump comes first. Measuring them is only tested.
 
 Only tested, mostly against slow textbook definitions:
-- The Fourier transform, that `:rhythms` keeps the rhythms, and that linked channels get the same
-  phase shifts.
-- That a mismatch is the right figure for the values beside it, and that an iteration's steps are
-  IAAFT's and are all listed.
-- The warnings, the checks on samples, that random choices are even, and that a seed repeats.
+- The Fourier transform, that `:rhythms` keeps the rhythms, and the formulas for the mismatch, the
+  likeness, a jump and a bend.
+- That an iteration's steps are IAAFT's, alone or linked, and that each listed mismatch is its step's.
+- That random choices are even, that channels which aren't linked get their own, and that a seed
+  repeats. The compiler does check that `make` reads no clock and no other random numbers.
+- How well an iteration scrambles, on a few kinds of series. test/likeness.stet checks the table
+  above. Nothing limits the likeness: it's measured on every iteration, for you to read.
 
-Indexes in the numeric code are checked at run time, and so is overflow in a `:rhythms` surrogate.
+Indexes in the numeric code are checked at run time.
