@@ -90,7 +90,7 @@ Proved of `make`, for every call that doesn't panic:
 - Except with `:rhythms`, each channel is an exact rearrangement of the original, and the call is
   refused only if the request is outside the limits in NOTES.md.
 - With `:rhythms`, each channel is finite and as long as the original. Overflow is checked on every
-  call, and is the only refusal. That ordinary values don't overflow is only tested.
+  call, and is the only refusal. That ordinary values aren't refused is only tested.
 - A shift is circular, at least `min_shift` both ways, and the one that's reported.
 - A shuffle has every cycle once, in one piece, in the reported order. With `:seasons`, every value
   stays at its point in the period.

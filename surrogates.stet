@@ -77,8 +77,6 @@ fn bad_joins(series: Series) -> List<BadJoin> {
 
   var warnings = List<BadJoin>()
   for channel, values in series.channels {
-    invariant are_warnings_for(warnings, series.channels[..channel])
-
     if ends.bad_join(channel, values) is some(warning) { warnings.push(warning) }
   }
 

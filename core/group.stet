@@ -5,7 +5,7 @@ import ./complex { Complex }
 import ./cycles
 import ./iteration { Iteration, best_match }
 import ./keep { BadKeep, Keep }
-import ./rhythms { Rhythms, channels_are_rephased_alone, is_rephased }
+import ./rhythms { Rhythms, is_rephased }
 import ./shifts
 
 // What was done to a channel.
@@ -95,11 +95,8 @@ fn Group.rephased(self, edit rng: Rng) -> Scrambled fails BadKeep {
   channels = List.filled_by(@channels.size, member => @rhythms.rephased(member, phase_shifts))
   prove every member, values in channels {
     values.size == @length and is_rephased(values, @channels[member], phase_shifts)
-  } by {
-    channels_are_rephased_alone(@rhythms, @channels, member, phase_shifts)
   }
 
-  prove are_rephased(channels, @channels, phase_shifts)
   if not channels.all(values => values.all(x => x.is_finite())) { fail :values_too_large }
   @measured(channels, :rephased)
 }

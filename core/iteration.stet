@@ -41,14 +41,21 @@ pub fn best_match(
   claim any common: List<Complex> { is_step(result.0.channels, originals, common) }
 
   ascending = originals.map(values => values.sorted())
+
+  // This step isn't needed, but it makes the proof quick.
+  prove every member, values in originals { is_permutation(ascending[member], values) }
+
   var best = step(ascending, rhythms, phase_shifts)
   spec var used = copy phase_shifts
   var mismatches: List<F64> = [best.comparison.mismatch]
   while mismatches.size < max_steps {
+    // The list has fallen at every step so far, so its last item is the best.
     invariant 1 <= mismatches.size <= max_steps and keep_falling(mismatches)
     invariant identical(best.comparison.mismatch, mismatches[mismatches.size - 1])
     invariant every seen in mismatches { not (seen < best.comparison.mismatch) }
-    invariant is_step(best.channels, originals, used)
+
+    // `used` has the phase shifts that made the best attempt.
+    invariant best.is_of(originals, rhythms) and is_step(best.channels, originals, used)
     invariant step.calls.size == mismatches.size
     decreases max_steps - mismatches.size
 

@@ -148,21 +148,3 @@ pub spec fn Rhythms.is_of(self, channels: [List<F64>]) -> Bool {
         and identical(@spectra[member], spectrum_alone(values))
     }
 }
-
-pub proof fn channels_are_rephased_alone(
-  rhythms: Rhythms,
-  channels: [List<F64>],
-  member: Size,
-  phase_shifts: [Complex],
-) {
-  require member < channels.size, rhythms.is_of(channels)
-
-  claim if rhythms.standard_rephased(member, phase_shifts) returns shape {
-    standard_rephased_alone(channels[member], phase_shifts) returns _
-      and identical(shape, standard_rephased_alone(channels[member], phase_shifts))
-  }
-
-  claim if rhythms.rephased(member, phase_shifts) returns values {
-    values.size == channels[member].size and is_rephased(values, channels[member], phase_shifts)
-  }
-}

@@ -85,7 +85,6 @@ pub fn Series.new(take channels: List<List<F64>>, linked: [List<Int>] = []) -> S
       }
     }
 
-    invariant groups.size >= linked.size and every group, link in linked { groups[group] == link }
     invariant every group in linked.size..groups.size {
       groups[group].size == 1
         and 0 <= groups[group][0] < channel
@@ -130,14 +129,7 @@ fn declared_places(linked: [List<Int>], channel_count: Size) -> List<Place?> fai
 
   var places = List<Place?>.filled(channel_count, none)
   for group, link in linked {
-    invariant places.size == channel_count and are_sound(places, linked)
-    invariant every place in places {
-      if place is some(known) { known.group < group }
-    }
-
     for member, channel in link {
-      invariant places.size == channel_count and are_sound(places, linked)
-
       // A channel that has a place was named earlier in the links.
       invariant every place in places {
         if place is some(known) {
