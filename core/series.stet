@@ -129,6 +129,12 @@ fn declared_places(linked: [List<Int>], channel_count: Size) -> List<Place?> fai
 
   var places = List<Place?>.filled(channel_count, none)
   for group, link in linked {
+    // The places so far all come from the links that are done.
+    invariant places.size == channel_count and are_sound(places, linked)
+    invariant every place in places {
+      if place is some(known) { known.group < group }
+    }
+
     for member, channel in link {
       // A channel that has a place was named earlier in the links.
       invariant every place in places {
