@@ -109,7 +109,8 @@ Proved of `make`, for every call that doesn't panic:
 Only tested, mostly against slow textbook definitions:
 - The Fourier transform, that `:rhythms` keeps the rhythms, and the formulas for the mismatch, the
   likeness, a jump and a bend.
-- That an iteration's steps are IAAFT's, alone or linked, and that each listed mismatch is its step's.
+- That an iteration's steps are IAAFT's, alone or linked, with the values put back by rank, and that
+  each listed mismatch is its step's.
 - That random choices are even, that channels which aren't linked get their own, and that a seed
   repeats. The compiler does check that `make` reads no clock and no other random numbers.
 - How well an iteration scrambles, on a few kinds of series. test/likeness.stet checks the table
