@@ -1,5 +1,7 @@
 // Whether an iteration scrambles, and whether it says so when it doesn't.
 
+import random
+import surrogates { Channel }
 import ./model
 import ./samples { linked_stand_in, six_channels, stand_ins, steps_of, wandering }
 
@@ -37,4 +39,30 @@ test "linked channels that aren't skewed stay as scrambled as they start" {
   (first, last) = (usual(originals, 1), usual(originals, 1000))
   expect first.likeness < 0.7 and last.likeness < first.likeness + 0.05
   expect last.mismatch < first.mismatch / 3.0
+}
+
+// Returns 64 samples that are all 0 but for these, which fall at random.
+fn events(heights: [F64], seed: Int) -> List<F64> {
+  var rng = random.new(seed), values = heights + List.filled(64 - heights.size, 0.0)
+  rng.shuffle(edit values)
+  values
+}
+
+// Some of these channels are circular shifts of `values`, and each of those has a likeness of 1.
+fn expect_copies_reported(channels: [Channel], values: [F64]) {
+  shifts = List.filled_by(values.size, shift => values[shift..] + values[..shift])
+  copies = channels.filter(channel => shifts.has(channel.values))
+  expect not copies.is_empty()
+  for channel in copies { expect steps_of(channel).likeness.is_near(1.0, 1e-12) }
+}
+
+test "the original upside down isn't reported as scrambled" {
+  originals = List.filled_by(8, seed => events([1.0, -1.0, 1.0, -1.0], seed))
+  made = List.filled_by(20, seed => linked_stand_in(originals, :values_and_rhythms(1000), seed)[0])
+  expect_copies_reported(made, originals[0].map(x => -x))
+}
+
+test "the original backward isn't reported as scrambled" {
+  values = events([1.0, 1.5, 2.0, 4.0], 1)
+  expect_copies_reported(stand_ins(values, :values_and_rhythms(1000), 20), values.reversed())
 }
