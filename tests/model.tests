@@ -58,14 +58,16 @@ pub fn correlation(a: [F64], b: [F64]) -> F64 {
   math.dot(standardized(a, a), standardized(b, b)) / F64(a.size)
 }
 
-// Returns the highest correlation with any circular shift of the original.
-pub fn likeness(original: [F64], other: [F64]) -> F64 {
-  var highest = -1.0
-  for shift in 0..original.size {
-    highest = max(highest, correlation(original[shift..] + original[..shift], other))
-  }
+// Returns the series that keep every sample between its neighbors, either way up.
+pub fn unscrambled(original: [F64]) -> List<List<F64>> {
+  shifts = List.filled_by(original.size, shift => original[shift..] + original[..shift])
+  upright = shifts + shifts.map(values => values.reversed())
+  upright + upright.map(values => values.map(x => -x))
+}
 
-  highest
+// Returns the highest correlation with any of those.
+pub fn likeness(original: [F64], other: [F64]) -> F64 {
+  unscrambled(original).map(values => correlation(values, other)).max() else panic("no samples")
 }
 
 // One step of IAAFT as Schreiber and Schmitz give it: the original's amplitudes on the current
