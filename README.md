@@ -61,19 +61,19 @@ with a `BadSeries`, and a request that can't be met with a `BadKeep`.
   few cycles, or when iterating a very short, spiky or purely periodic series.
 - **Iterating several linked, skewed channels leads back toward a shift of the original,** even in a
   long series, so read `steps.likeness` as well as the mismatch. It's the highest correlation of any
-  channel of the link with any circular shift of its original, and near 1, little was scrambled. A
-  call with `max_steps` of 1 shows what chance alone gives. If yours is well above that, link fewer
-  channels, or take the skew out with logarithms and keep their rhythms instead. Fewer steps help
-  too, but raise the mismatch.
+  channel of the link with any circular shift of its original, forward or backward and either way
+  up, and near 1, little was scrambled. A call with `max_steps` of 1 shows what chance alone gives.
+  If yours is well above that, link fewer channels, or take the skew out with logarithms and keep
+  their rhythms instead. Fewer steps help too, but raise the mismatch.
 
 These are medians for unrelated channels of 1,024 samples, where x keeps 0.9 of its last value and
 adds standard normal noise:
 
 | Linked channels | Values | `max_steps` | Likeness | Mismatch |
 |-|-|-|-|-|
-| 8 | x | 1000 | 0.42 | 0.013 |
-| 1 | exp(x / 3) | 1000 | 0.41 | 0.018 |
-| 2 | exp(x / 3) | 1000 | 0.43 | 0.06 |
+| 8 | x | 1000 | 0.48 | 0.013 |
+| 1 | exp(x / 3) | 1000 | 0.42 | 0.018 |
+| 2 | exp(x / 3) | 1000 | 0.48 | 0.06 |
 | 8 | exp(x / 3) | 1000 | **0.96** | 0.036 |
 | 8 | exp(x / 3) | 10 | 0.59 | **0.32** |
 

@@ -16,9 +16,9 @@ pub data Iteration {
   ending: Ending,
   // The mismatch after each step.
   mismatches: List<F64>,
-  // The result's highest correlation with any circular shift of the original. A shift is a perfect
-  // match, so the steps can lead back to one, and then this is near 1 and little is scrambled.
-  // Linked channels share the highest of their figures.
+  // The result's highest correlation with any circular shift of the original, forward or backward
+  // and either way up. Those all have its rhythms, so the steps can lead back to one, and then this
+  // is near 1 and little is scrambled. Linked channels share the highest of their figures.
   likeness: F64,
 }
 

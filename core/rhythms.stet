@@ -57,16 +57,19 @@ pub fn Rhythms.compare(self, channels: [List<F64>]) -> Comparison {
   Comparison { mismatch, phase_shifts }
 }
 
-// Returns the highest correlation of any of these channels with any circular shift of its original.
-// A constant channel has none, and counts as 0.
+// Returns the highest correlation of any of these channels with any circular shift of its original,
+// forward or backward and either way up. A constant channel has none, and counts as 0.
 pub fn Rhythms.likeness(self, channels: [List<F64>]) -> F64 {
   var highest = 0.0
   for member, original in @spectra {
     spectrum = @transform.spectrum(@scales[member].standardized(channels[member]))
 
-    // Transformed back, this has a sum of products for each shift.
-    cross = List.filled_by(original.size, k => spectrum[k].times(original[k].conjugate()))
-    for sum in @transform.values(cross) { highest = max(highest, sum / F64(@length)) }
+    // Transformed back, these have a sum of products for each shift.
+    forward = List.filled_by(original.size, k => spectrum[k].times(original[k].conjugate()))
+    backward = List.filled_by(original.size, k => spectrum[k].times(original[k]))
+    for cross in [forward, backward] {
+      for sum in @transform.values(cross) { highest = max(highest, sum.abs() / F64(@length)) }
+    }
   }
 
   highest

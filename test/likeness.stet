@@ -4,9 +4,9 @@ import random
 import surrogates { Series }
 
 table Case  | linked: Size | is_skewed: Bool | max_steps: Int | likeness: F64 | mismatch: F64 {
-  unskewed  | 8            | false           | 1000           | 0.42          | 0.013
-  alone     | 1            | true            | 1000           | 0.41          | 0.018
-  pair      | 2            | true            | 1000           | 0.43          | 0.06
+  unskewed  | 8            | false           | 1000           | 0.48          | 0.013
+  alone     | 1            | true            | 1000           | 0.42          | 0.018
+  pair      | 2            | true            | 1000           | 0.48          | 0.06
   many      | 8            | true            | 1000           | 0.96          | 0.036
   cut_short | 8            | true            | 10             | 0.59          | 0.32
 }
