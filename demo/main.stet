@@ -8,6 +8,13 @@ import surrogates { Keep, Series }
 const days = 365
 const look_alikes = 199
 
+const choices: List<(Text, Keep)> = [
+  ("values alone", :seasons(1)),
+  ("sequence", :sequence(30)),
+  ("rhythms", :rhythms),
+  ("values and rhythms", :values_and_rhythms(1000)),
+]
+
 fn wandering(length: Size, edit rng: Rng) -> List<F64> {
   var level = 0.0
   List.filled_by(length, _ => {
@@ -43,13 +50,6 @@ fn p_value(signal: [F64], other: [F64], keep: Keep, count: Size, edit rng: Rng) 
 
 fn report(title: Str, signal: [F64], other: [F64], edit rng: Rng) {
   Console.print("{title}, with a correlation of {correlation(signal, other).to_fixed(2)}")
-  choices: List<(Text, Keep)> = [
-    ("values alone", :seasons(1)),
-    ("sequence", :sequence(30)),
-    ("rhythms", :rhythms),
-    ("values and rhythms", :values_and_rhythms(1000)),
-  ]
-
   for (name, keep) in choices {
     (p, worst) = p_value(signal, other, keep, look_alikes, edit rng)
     Console.print(

@@ -19,6 +19,18 @@ test "look-alikes that keep the rhythms seldom do" {
   expect false_alarms(each(Keep.sequence(1), Keep.rhythms, Keep.values_and_rhythms(5))) <= 9
 }
 
+test "the demo's shifts give unrelated signals p <= 0.01 about 1 time in 100" {
+  set_time_limit(120s)
+  (_, keep) = choices.first_where(choice => choice.1 is :sequence(_)) else panic("no shifts")
+  var rng = random.new(1), alarms = 0
+  for _ in 0..500 {
+    (signal, other) = (wandering(days, edit rng), wandering(days, edit rng))
+    if p_value(signal, other, keep, 99, edit rng).0 <= 0.01 { alarms += 1 }
+  }
+
+  expect alarms <= 13
+}
+
 test "signals that are related are still found" {
   var rng = random.new(1)
   signal = wandering(days, edit rng)
