@@ -1,7 +1,7 @@
-// Unrelated signals should reach p <= 0.05 about 1 time in 20. This counts how often in 60 they do.
-fn false_alarms(keep: Keep) -> Int {
+// Unrelated signals should reach p <= 0.05 about 1 time in 20. This counts the pairs that do.
+fn false_alarms(keep: Keep, pairs: Size = 60) -> Int {
   var rng = random.new(1), alarms = 0
-  for _ in 0..60 {
+  for _ in 0..pairs {
     (signal, other) = (wandering(128, edit rng), wandering(128, edit rng))
     (p, _) = p_value(signal, other, keep, 19, edit rng)
     if p <= 0.05 { alarms += 1 }
@@ -17,6 +17,12 @@ test "a plain shuffle makes unrelated signals look related" {
 test "look-alikes that keep the rhythms seldom do" {
   set_time_limit(120s)
   expect false_alarms(each(Keep.sequence(1), Keep.rhythms, Keep.values_and_rhythms(5))) <= 9
+}
+
+test "every choice that the demo runs, but the plain shuffle, seldom gives a false alarm" {
+  set_time_limit(120s)
+  (_, keep) = each(choices)
+  if keep != :seasons(1) { expect false_alarms(keep, 200) <= 20 }
 }
 
 test "the demo's shifts give unrelated signals p <= 0.01 about 1 time in 100" {
