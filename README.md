@@ -48,6 +48,11 @@ Samples outside the boundaries, or in an unfinished last period, stay in place. 
 and `steps.likeness` says how like the original the result is. A series that can't be used fails
 with a `BadSeries`, and a request that can't be met with a `BadKeep`.
 
+**For a p-value, use `:sequence(1)`,** with fewer surrogates than the series has samples. A larger
+`min_shift` leaves out the shifts that would do about as well as the original, which makes p too low.
+Of unrelated pairs of the demo's 365-sample signals, 1.4% reach p <= 0.01 with a `min_shift` of 1,
+but 4.5% do with 30, and 8% with 90.
+
 ## Reading the result
 - **`mismatch`** is the root mean square distance to the nearest series that has exactly the
   original's rhythms, in the original's standard deviations. 0 is perfect, and a plain shuffle of a

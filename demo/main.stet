@@ -10,7 +10,8 @@ const look_alikes = 199
 
 const choices: List<(Text, Keep)> = [
   ("values alone", :seasons(1)),
-  ("sequence", :sequence(30)),
+  // Small shifts do about as well as the real signal, so leaving them out would make p too low.
+  ("sequence", :sequence(1)),
   ("rhythms", :rhythms),
   ("values and rhythms", :values_and_rhythms(1000)),
 ]
