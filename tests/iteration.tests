@@ -67,6 +67,16 @@ test "series that are full of ties still settle" {
   expect steps_of(channel).ending == :settled and channel.values.sorted() == values.sorted()
 }
 
+test "two events on odd days land on even days as often" {
+  values = List.filled_by(12, day => if day is 9 | 11 { 1.0 } else { 0.0 })
+  var on_odd_days = 0.0
+  for channel in stand_ins(values, :values_and_rhythms(100), 2000) {
+    for day in 1..12 by 2 { on_odd_days += channel.values[day] }
+  }
+
+  expect (on_odd_days / 4000.0).is_near(0.5, 0.04)
+}
+
 test "an iteration needs a step" {
   expect iterated([1.0, 2.0], each(0, -1)) fails BadKeep.no_steps
 }
