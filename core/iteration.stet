@@ -24,7 +24,8 @@ pub data Iteration {
 
 pub data Attempt { channels: List<List<F64>>, comparison: Comparison }
 
-// Starts from the originals with these phase shifts, and returns the best attempt.
+// Starts from the originals with these random phase shifts, which also break any later ties, and
+// returns the best attempt.
 pub fn best_match(
   originals: [List<F64>],
   rhythms: Rhythms,
@@ -59,16 +60,17 @@ pub fn best_match(
     invariant step.calls.size == mismatches.size
     decreases max_steps - mismatches.size
 
-    next = step(ascending, rhythms, best.comparison.phase_shifts)
+    nearest = rhythms.nearest_phase_shifts(best.comparison, phase_shifts)
+    next = step(ascending, rhythms, nearest)
     mismatches.push(next.comparison.mismatch)
 
-    // Both halves of a step move to the nearest point, so only rounding can make one worse. Waiting
-    // for the arrangement to repeat instead could go on for ever, among those that tie.
+    // Both halves of a step move to the nearest point, so one can only be worse by a trace.
+    // Waiting for the arrangement to repeat instead could go on for ever, among those that tie.
     if not (next.comparison.mismatch < best.comparison.mismatch) {
       return reported(best, rhythms, :settled, mismatches)
     }
 
-    spec used = best.comparison.phase_shifts
+    spec used = nearest
     best = next
   }
 

@@ -7,6 +7,10 @@ import ./complex { Complex }
 import ./real_fourier { RealFourier }
 import ./scale { Scale }
 
+// How hard a tie between phase shifts is pushed, as a share of the frequency's power. That's far
+// more than rounding can do, and far too little to show in a mismatch.
+const tie_breaking = 1e-9
+
 pub type Rhythms {
   length: Size,
   transform: RealFourier,
@@ -14,10 +18,10 @@ pub type Rhythms {
   spectra: List<List<Complex>>,
 }
 
-// `phase_shifts` has a point on the unit circle for each frequency, which brings the original as
-// close as it can come to the compared channels. `mismatch` is the root mean square of the
-// difference that's left, in standard deviations.
-pub data Comparison { mismatch: F64, phase_shifts: List<Complex> }
+// `agreements` has a number for each frequency, whose angle is the phase shift that brings the
+// original as close as it can come to the compared channels. `mismatch` is the root mean square of
+// the difference that's left, in standard deviations.
+pub data Comparison { mismatch: F64, agreements: List<Complex> }
 
 pub fn Rhythms.of(channels: [List<F64>], length: Size) -> Rhythms {
   proved require every values in channels { values.size == length }
@@ -34,15 +38,15 @@ pub fn Rhythms.compare(self, channels: [List<F64>]) -> Comparison {
   spectra = spectra_of(channels, @scales, @transform)
 
   // Bin 0 holds the mean, which isn't a rhythm and has no phase.
-  var phase_shifts: List<Complex> = [Complex { re: 1.0 }], squares = 0.0
+  var agreements: List<Complex> = [Complex { re: 1.0 }], squares = 0.0
   for k in 1..=@length / 2 {
     var agreement = Complex {}
     for member, original in @spectra {
       agreement = agreement.plus(spectra[member][k].times(original[k].conjugate()))
     }
 
+    agreements.push(agreement)
     phase_shift = agreement.direction()
-    phase_shifts.push(phase_shift)
 
     // Each bin also stands for its mirror image, unless it's its own.
     weight = if 2 * k == @length { 1.0 } else { 2.0 }
@@ -54,7 +58,23 @@ pub fn Rhythms.compare(self, channels: [List<F64>]) -> Comparison {
   // A constant channel always matches, so counting it would flatter the others.
   varying = @scales.count(scale => not scale.is_constant())
   mismatch = if varying == 0 { 0.0 } else { (squares / F64(varying)).sqrt() / F64(@length) }
-  Comparison { mismatch, phase_shifts }
+  Comparison { mismatch, agreements }
+}
+
+// Returns the phase shifts that bring the original closest to the compared channels, each nudged
+// toward the `preferred` one. With whole numbers, a frequency can vanish, so that any shift would
+// do, and two samples can tie for a rank. The nudge decides both, where a fixed rule or rounding
+// would favor the same places every time.
+pub fn Rhythms.nearest_phase_shifts(
+  self,
+  comparison: Comparison,
+  preferred: [Complex],
+) -> List<Complex> {
+  List.filled_by(preferred.size, k => {
+    var power = 0.0
+    for original in @spectra { power += original[k].power() }
+    comparison.agreements[k].plus(preferred[k].scaled(tie_breaking * power)).direction()
+  })
 }
 
 // Returns the highest correlation of any of these channels with any circular shift of its original,
