@@ -8,6 +8,7 @@ import ./core/ends
 import ./core/group { Group, Scrambled, is_kept, is_measured, share_phase_shifts }
 import ./core/iteration
 import ./core/keep as keeping
+import ./core/real_fourier { RealFourier }
 import ./core/series as checked
 
 pub type Series = checked.Series
@@ -56,6 +57,9 @@ pub fn make(series: Series, keep: Keep, count: Size, edit rng: Rng) -> Batch fai
   }
 
   claim if succeeds { are_warnings_for(result.warnings, series.channels) }
+
+  // Its tables can be twenty times a channel's size, so all the groups and surrogates share them.
+  claim RealFourier.new.calls.size <= 1
 
   keep.check(series.length)
   groups = series.groups.map(
