@@ -62,8 +62,9 @@ pub fn make(series: Series, keep: Keep, count: Size, edit rng: Rng) -> Batch fai
   claim RealFourier.new.calls.size <= 1
 
   keep.check(series.length)
+  transform = RealFourier.new(series.length)
   groups = series.groups.map(
-    members => Group.new(members.map(channel => series.channels[channel]), series.length)
+    members => Group.new(members.map(channel => series.channels[channel]), transform)
   )
 
   var surrogates = List<Surrogate>()

@@ -5,6 +5,7 @@ import ./complex { Complex }
 import ./cycles
 import ./iteration { Iteration, best_match }
 import ./keep { BadKeep, Keep }
+import ./real_fourier { RealFourier }
 import ./rhythms { Rhythms, is_rephased }
 import ./shifts
 
@@ -25,18 +26,19 @@ pub type Group {
   rhythms: Rhythms,
 }
   claim every values in @channels { values.size == @length }
-  claim identical(@rhythms, Rhythms.of(@channels, @length))
+  claim identical(@rhythms, Rhythms.of(@channels, RealFourier.new(@length)))
   claim @rhythms.is_of(@channels)
 
 pub data Scrambled { channels: List<List<F64>>, mismatch: F64, change: Change }
 
-pub fn Group.new(take channels: List<List<F64>>, length: Size) -> Group {
-  proved require every values in channels { values.size == length }
+pub fn Group.new(take channels: List<List<F64>>, transform: RealFourier) -> Group {
+  proved require transform.is_for(transform.length)
+  proved require every values in channels { values.size == transform.length }
 
-  claim identical(result.channels, old channels) and result.length == length
+  claim identical(result.channels, old channels) and result.length == transform.length
 
-  rhythms = Rhythms.of(channels, length)
-  Group { channels, length, rhythms }
+  rhythms = Rhythms.of(channels, transform)
+  Group { channels, length: transform.length, rhythms }
 }
 
 pub fn Group.scrambled(self, keep: Keep, edit rng: Rng) -> Scrambled {
@@ -154,7 +156,7 @@ pub spec fn is_measured(
   mismatch: F64,
   change: Change,
 ) -> Bool {
-  original = Rhythms.of(before, length)
+  original = Rhythms.of(before, RealFourier.new(length))
   identical(mismatch, original.compare(after).mismatch)
     and if change is :iterated(steps) { identical(steps.likeness, original.likeness(after)) }
 }

@@ -23,15 +23,14 @@ pub type Rhythms {
 // the difference that's left, in standard deviations.
 pub data Comparison { mismatch: F64, agreements: List<Complex> }
 
-pub fn Rhythms.of(channels: [List<F64>], length: Size) -> Rhythms {
-  proved require every values in channels { values.size == length }
+pub fn Rhythms.of(channels: [List<F64>], transform: RealFourier) -> Rhythms {
+  require channels.all(values => values.size == transform.length)
 
-  claim result.is_of(channels)
+  claim if transform.is_for(transform.length) { result.is_of(channels) }
 
-  transform = RealFourier.new(length)
   scales = channels.map(values => Scale.of(values))
   spectra = spectra_of(channels, scales, transform)
-  Rhythms { length, transform, scales, spectra }
+  Rhythms { length: transform.length, transform, scales, spectra }
 }
 
 pub fn Rhythms.compare(self, channels: [List<F64>]) -> Comparison {
@@ -162,9 +161,7 @@ pub spec fn Rhythms.is_of(self, channels: [List<F64>]) -> Bool {
   @scales.size == channels.size
     and @spectra.size == channels.size
     and every member, values in channels {
-      values.size >= 1
-        and RealFourier.new(values.size) returns _
-        and identical(@transform, RealFourier.new(values.size))
+      @transform.is_for(values.size)
         and Scale.of(values) returns _
         and identical(@scales[member], Scale.of(values))
         and spectrum_alone(values) returns _
