@@ -103,7 +103,7 @@ Proved of `make`, for every call that doesn't panic:
   means that each is just what one common list of shifts would make of it alone, and in an iteration
   that holds at every step. That the Fourier arithmetic shifts each phase, and keeps its strength,
   is only tested.
-- An iteration takes at most `max_steps` and lists a mismatch for each step, and none of those is
+- An iteration takes at most `max_steps` and lists each step's own mismatch, and none of those is
   lower than the one that it returns. It says `:settled` when its last listed step was no
   improvement, and `:out_of_steps` when it used every step and each improved on the one before.
 - A channel's mismatch and likeness are measured on the values that are returned, against the
@@ -114,8 +114,7 @@ Proved of `make`, for every call that doesn't panic:
 Only tested, mostly against slow textbook definitions:
 - The Fourier transform, that `:rhythms` keeps the rhythms, and the formulas for the mismatch, the
   likeness, a jump and a bend.
-- That an iteration's steps are IAAFT's, alone or linked, with the values put back by rank, and that
-  each listed mismatch is its step's.
+- That an iteration's steps are IAAFT's, alone or linked, with the values put back by rank.
 - That random choices are even, that channels which aren't linked get their own, and that a seed
   repeats. The compiler does check that `make` reads no clock and no other random numbers.
 - How well an iteration scrambles, on a few kinds of series. test/likeness.stet checks the table

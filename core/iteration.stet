@@ -38,7 +38,7 @@ pub fn best_match(
   claim result.0.is_of(originals, rhythms)
   claim result.1.accounts_for(result.0.comparison.mismatch, max_steps)
   claim identical(result.1.likeness, rhythms.likeness(result.0.channels))
-  claim step.calls.size == result.1.mismatches.size
+  claim lists_steps(result.1.mismatches)
   claim any common: List<Complex> { is_step(result.0.channels, originals, common) }
 
   ascending = originals.map(values => values.sorted())
@@ -57,7 +57,7 @@ pub fn best_match(
 
     // `used` has the phase shifts that made the best attempt.
     invariant best.is_of(originals, rhythms) and is_step(best.channels, originals, used)
-    invariant step.calls.size == mismatches.size
+    invariant lists_steps(mismatches)
     decreases max_steps - mismatches.size
 
     nearest = rhythms.nearest_phase_shifts(best.comparison, phase_shifts)
@@ -140,6 +140,13 @@ pub spec fn Iteration.accounts_for(self, mismatch: F64, max_steps: Int) -> Bool 
         and not (@mismatches[steps - 1] < @mismatches[steps - 2])
       :out_of_steps => steps == max_steps and keep_falling(@mismatches)
     }
+}
+
+// Each step that was taken is listed, in order, with its own mismatch.
+spec fn lists_steps(mismatches: [F64]) -> Bool {
+  step.calls.size == mismatches.size and every at, call in step.calls {
+    call.result is some(attempt) and identical(mismatches[at], attempt.comparison.mismatch)
+  }
 }
 
 spec fn keep_falling(mismatches: [F64]) -> Bool {
