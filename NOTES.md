@@ -1,12 +1,14 @@
 # Notes
 
 ## Open questions about the spec
-- **Which gives way when an iteration can't both keep the rhythms and scramble?** With several linked,
-  skewed channels, the best match that it finds is nearly a circular shift of the original (README.md
-  has figures). We keep what the caller chose, and report the `likeness`. Nothing is refused, and
-  there's no warning, since what chance gives depends on the series. We tried holding each step away
-  from shifts. On README.md's eight channels, that took the first one's likeness from 0.92 to 0.41,
-  but the mismatch from 0.05 to 0.27.
+- **Which gives way when an iteration can't both keep the rhythms and scramble?** With a few linked
+  channels that have rare, large values, the best match that it finds is nearly a circular shift of
+  the original, and with four like rain it's exactly one (README.md has figures). That still serves
+  to test a match with another signal, but not to ask whether the series has more to it than its
+  values and rhythms. We keep what the caller chose, and report the `likeness`. Nothing is refused,
+  and there's no warning, since what chance gives depends on the series. We tried holding each step
+  away from shifts. On README.md's eight channels, that took the first one's best correlation with a
+  shift from 0.92 to 0.41, but the mismatch from 0.05 to 0.27.
 - **What are "the same shifts" when values are restored?** Linked channels get the same phase shifts
   at every step of an iteration, but each then has its own values put back, by its own ranks. So
   their timing against each other is kept only approximately, and the mismatch counts what's lost.

@@ -64,8 +64,9 @@ but 4.5% do with 30, and 8% with 90.
   the warnings.
 - **A surrogate can be the original again,** or a shift of it, by chance. That's likely with only a
   few cycles, or when iterating a very short, spiky or purely periodic series.
-- **Iterating several linked, skewed channels leads back toward a shift of the original,** even in a
-  long series, so read `steps.likeness` as well as the mismatch. It's the highest correlation of any
+- **Iterating linked channels can lead back to a shift of the original,** even in a long series. It
+  takes only a few that are skewed, long-tailed or mostly zero, or dozens of any kind in a short
+  series. So read `steps.likeness` as well as the mismatch. It's the highest correlation of any
   channel of the link with any circular shift of its original, forward or backward and either way
   up, and near 1, little was scrambled. A call with `max_steps` of 1 shows what chance alone gives.
   If yours is well above that, link fewer channels, or take the skew out with logarithms and keep
@@ -81,6 +82,8 @@ adds standard normal noise:
 | 2 | exp(x / 3) | 1000 | 0.48 | 0.06 |
 | 8 | exp(x / 3) | 1000 | **0.96** | 0.036 |
 | 8 | exp(x / 3) | 10 | 0.59 | **0.32** |
+| 4 | x³ | 1000 | **0.95** | 0.08 |
+| 4 | max(x - 2, 0), like rain | 1000 | **1.00** | 0 |
 
 On one core, a step of iteration takes about 0.1 ms for 1,000 samples and 0.2 s for a million, and
 about three times as long if the length has a prime factor over 43.
