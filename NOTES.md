@@ -13,7 +13,15 @@
   at every step of an iteration, but each then has its own values put back, by its own ranks. So
   their timing against each other is kept only approximately, and the mismatch counts what's lost.
 - **When do the ends join badly?** The spec gives no measure. We warn when the jump or the bend at
-  the join is over three times the usual one inside the channel, whichever method is used.
+  the join is over three times the usual one inside the channel, whichever method is used. That
+  misses a trend in noise. Of 365 samples of white noise that rise by three standard deviations, a
+  fifth get a warning, yet 99% of unrelated pairs reach p <= 0.05 with `:rhythms`. The same test for
+  a jump, on means of 19 samples, caught every one, and under 1% of plain noise. Should that be a
+  third kind of flaw? It would need a rule for how many samples to average.
+- **Should the least shift be the caller's to choose?** The spec only says "circular shifts". Any
+  `min_shift` over 1 makes a p-value too low (README.md has figures). Even 1 leaves out the original
+  itself, which adds up to 1 / length to the rate of false alarms. Allowing 0 would mend that, but
+  would sometimes return the original. For now 0 is refused, and README.md advises 1.
 - **When has an iteration settled?** We take it to be when one more step doesn't improve the match.
   That needn't be a good match, so the mismatch still has to be read.
 

@@ -57,11 +57,13 @@ but 4.5% do with 30, and 8% with 90.
 - **`mismatch`** is the root mean square distance to the nearest series that has exactly the
   original's rhythms, in the original's standard deviations. 0 is perfect, and a plain shuffle of a
   slow signal gives about 1. Linked channels share one figure, which also counts their timing
-  against each other.
+  against each other. It's an average, so one of 16 channels can be up to four times further off.
 - **`warnings`** names each channel whose end doesn't lead smoothly into its start: a `:jump` or a
   `:bend` over three times the channel's usual one. Shifts and phases treat the series as a loop, so
   that break gets into the surrogates. Trim the series or remove its trend. A count of 0 gets just
   the warnings.
+- **A trend can hide in noise, and get no warning,** since only the samples beside the join are
+  looked at. It still makes unrelated signals look related, so remove it whether you're warned or not.
 - **A surrogate can be the original again,** or a shift of it, by chance. That's likely with only a
   few cycles, or when iterating a very short, spiky or purely periodic series.
 - **Iterating linked channels can lead back to a shift of the original,** even in a long series. It
@@ -86,7 +88,7 @@ adds standard normal noise:
 | 4 | max(x - 2, 0), like rain | 1000 | **1.00** | 0 |
 
 On one core, a step of iteration takes about 0.1 ms for 1,000 samples and 0.2 s for a million, and
-about three times as long if the length has a prime factor over 43.
+three to five times as long if the length has large prime factors.
 
 ## What's proved, and what's tested
 Proved of `Series.new` and `Series.of`, for every call that doesn't panic:
