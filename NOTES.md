@@ -49,3 +49,4 @@
 - A constant channel is returned as it is, gets no warning, and doesn't count in a linked mismatch
   or likeness. Alone, it gets 0 for both.
 - A channel gets at most one warning, and a jump is reported ahead of a bend.
+- An iteration breaks ties by the random phases that it began with, and draws no more numbers.

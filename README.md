@@ -122,6 +122,7 @@ Only tested, mostly against slow textbook definitions:
 - That an iteration's steps are IAAFT's, alone or linked, with the values put back by rank.
 - That random choices are even, that channels which aren't linked get their own, and that a seed
   repeats. The compiler does check that `make` reads no clock and no other random numbers.
+- That a plain shuffle, scrambled phases and an iteration favor no place, even among many ties.
 - How well an iteration scrambles, on a few kinds of series. test/likeness.stet checks the table
   above. Nothing limits the likeness: it's measured on every iteration, for you to read.
 

@@ -58,7 +58,7 @@ pub fn make(series: Series, keep: Keep, count: Size, edit rng: Rng) -> Batch fai
 
   claim if succeeds { are_warnings_for(result.warnings, series.channels) }
 
-  // Its tables can be twenty times a channel's size, so all the groups and surrogates share them.
+  // Fourier tables can be twenty times a channel's size, so all the groups share one set.
   claim RealFourier.new.calls.size <= 1
 
   keep.check(series.length)
