@@ -101,7 +101,8 @@ Proved of `make`, for every call that doesn't panic:
   refused only if the request is outside the limits in NOTES.md.
 - With `:rhythms`, each channel is finite and as long as the original. Overflow is checked on every
   call, and is the only refusal. That ordinary values aren't refused is only tested.
-- A shift is circular, at least `min_shift` both ways, and the one that's reported.
+- A shift is circular, at least `min_shift` both ways, less than the length, and the one that's
+  reported. So `:shifted(0)` is the original.
 - A shuffle has every cycle once, in one piece, in the reported order. With `:seasons`, every value
   stays at its point in the period.
 - Linked channels get the same circular shift, order of cycles or phase shifts. For phases, that

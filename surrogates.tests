@@ -3,7 +3,7 @@
 import random
 
 fn each_keep() -> List<Keep> {
-  [:sequence(1), :cycles([0, 1, 2]), :seasons(1), :rhythms, :values_and_rhythms(20)]
+  [:sequence(0), :sequence(1), :cycles([0, 1, 2]), :seasons(1), :rhythms, :values_and_rhythms(20)]
 }
 
 fn sorted_bits(values: [F64]) -> List<u64> { values.map(x => x.bits()).sorted() }

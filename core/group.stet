@@ -135,6 +135,7 @@ pub spec fn is_kept(
   (keep is :rhythms or is_permutation(after, before)) and match keep {
     :sequence(min_shift) => change is :shifted(shift)
       and min_shift <= shift <= before.size - min_shift
+      and shift < before.size
       and shifts.is_shifted(after, before, shift)
     :cycles(boundaries) =>
       change is :reordered(order) and cycles.is_reordered(after, before, boundaries, order)

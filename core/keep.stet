@@ -4,7 +4,8 @@ import ./cycles { are_boundaries }
 
 pub type Keep =
   // Keeps the values and their sequence, and scrambles only when they happen. The series is shifted
-  // in a circle, by at least this many samples in both directions.
+  // in a circle, by at least this many samples in both directions. With 0, every shift is as
+  // likely, including the one that gives the original, which is what a p-value needs.
   | sequence(Int)
   // Keeps the values and the shape of each cycle, and shuffles the cycles. Each runs from one of
   // these positions up to the next. What lies before the first or from the last on stays in place.
@@ -30,7 +31,7 @@ pub type BadKeep =
 pub BadKeep is Shown {
   fn text(self) -> Text {
     match self {
-      :min_shift_out_of_range => "the least shift has to be from 1 to half the series' length"
+      :min_shift_out_of_range => "the least shift has to be from 0 to half the series' length"
       :period_below_one => "a period has to be at least one sample"
       :too_few_cycles => "a shuffle needs at least two whole cycles"
       :bad_boundary(at) => "boundary {at} is outside the series, or isn't after the one before it"
@@ -44,7 +45,7 @@ pub fn Keep.check(self, length: Size) fails BadKeep {
   claim succeeds == @fits(length)
 
   match self {
-    :sequence(min_shift) => if not (1 <= min_shift <= length / 2) { fail :min_shift_out_of_range }
+    :sequence(min_shift) => if not (0 <= min_shift <= length / 2) { fail :min_shift_out_of_range }
     :cycles(boundaries) => check_boundaries(boundaries, length)
     :seasons(period) => {
       if period < 1 { fail :period_below_one }
@@ -69,7 +70,7 @@ fn check_boundaries(boundaries: [Int], length: Size) fails BadKeep {
 // Whether a series of this length leaves something to scramble.
 pub spec fn Keep.fits(self, length: Int) -> Bool {
   match self {
-    :sequence(min_shift) => min_shift >= 1 and 2 * min_shift <= length
+    :sequence(min_shift) => min_shift >= 0 and 2 * min_shift <= length
     :cycles(boundaries) => boundaries.size >= 3 and are_boundaries(boundaries, length)
     :seasons(period) => period >= 1 and 2 * period <= length
     :rhythms => true

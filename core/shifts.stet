@@ -4,11 +4,12 @@ import random { Rng }
 
 // Picks a shift that's at least `min_shift` in both directions around the circle.
 pub fn random_shift(length: Size, min_shift: Size, edit rng: Rng) -> Int {
-  require 2 * min_shift <= length
+  require length >= 1 and 2 * min_shift <= length
 
-  claim min_shift <= result <= length - min_shift
+  claim min_shift <= result <= length - min_shift and result < length
 
-  rng.between(min_shift, length - min_shift)
+  // A shift by the whole length is a shift of 0, which mustn't get two chances.
+  rng.between(min_shift, length - max(min_shift, 1))
 }
 
 pub fn shifted(values: [F64], shift: Int) -> List<F64> {

@@ -1,5 +1,5 @@
 import random
-import surrogates { Series }
+import surrogates { BadKeep, Series }
 import ./samples { ramp, stand_ins }
 
 test "a shift moves each sample later, and wraps the last ones round" {
@@ -18,8 +18,8 @@ test "every shift that's far enough from both ends is about as likely" {
 }
 
 test "a least shift that can't be met is refused" {
-  min_shift = each(Int.min_value(), -1, 0, 4, Int.max_value())
-  expect stand_ins(ramp(7), :sequence(min_shift), 1) fails surrogates.BadKeep.min_shift_out_of_range
+  min_shift = each(Int.min_value(), -1, 4, Int.max_value())
+  expect stand_ins(ramp(7), :sequence(min_shift), 1) fails BadKeep.min_shift_out_of_range
   expect stand_ins(ramp(2), :sequence(1), 1)[0].values == [1.0, 0.0]
 }
 
@@ -38,4 +38,35 @@ test "a long series is shifted into each tenth of the circle about as often" {
   for tenth in 0..10 {
     expect 20 < firsts.count(x => (x / 100.0).floor() == F64(tenth)) < 60
   }
+}
+
+const four: List<F64> = [1.0, 2.0, 3.0, 4.0]
+
+test "with a least shift of 0, every shift is about as likely, and 0 gives the original" {
+  channels = stand_ins(four, :sequence(0), 4000)
+  times = List.filled_by(4, shift => channels.count(channel => channel.change == :shifted(shift)))
+  expect times.sum() == 4000 and times.all(count => 900 < count < 1100)
+  for channel in channels {
+    expect (channel.change is :shifted(0)) == (channel.values == four)
+  }
+}
+
+test "linked channels share their shift when it may be 0" {
+  series = Series.new([four, four.map(x => 10.0 * x)], linked: [[0, 1]])
+  var rng = random.new(1)
+  for surrogate in surrogates.make(series, :sequence(0), 4000, edit rng).surrogates {
+    [first, second] = surrogate.channels else panic("not two channels")
+    expect second.change == first.change and second.values == first.values.map(x => 10.0 * x)
+  }
+}
+
+test "the least shift runs from 0 to half the length, and a refusal says so" {
+  expect stand_ins(four, :sequence(each(-1, 3)), 1) fails BadKeep.min_shift_out_of_range
+  expect "{BadKeep.min_shift_out_of_range}"
+    == "the least shift has to be from 0 to half the series' length"
+}
+
+test "a least shift over 0 leaves out the original" {
+  expect stand_ins(four, :sequence(1), 400).all(channel => channel.change is :shifted(1..=3))
+  expect stand_ins(four, :sequence(2), 400).all(channel => channel.values == [3.0, 4.0, 1.0, 2.0])
 }
