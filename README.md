@@ -48,10 +48,18 @@ Samples outside the boundaries, or in an unfinished last period, stay in place. 
 and `steps.likeness` says how like the original the result is. A series that can't be used fails
 with a `BadSeries`, and a request that can't be met with a `BadKeep`.
 
-**For a p-value, use `:sequence(1)`,** with fewer surrogates than the series has samples. A larger
-`min_shift` leaves out the shifts that would do about as well as the original, which makes p too low.
-Of unrelated pairs of the demo's 365-sample signals, 1.4% reach p <= 0.01 with a `min_shift` of 1,
-but 4.5% do with 30, and 8% with 90.
+**For a p-value, use `:sequence(0)`.** Every shift is then equally likely, including `:shifted(0)`,
+which is the original. Count a surrogate that ties with the original as doing as well, as the demo
+does. A larger `min_shift` leaves out the shifts that would do about as well, which makes p too low,
+and in a short record even 1 does harm. Of 10,000 unrelated pairs of the demo's signals, with 99
+surrogates each, these reached p <= 0.01:
+
+| Samples | `:sequence(0)` | `:sequence(1)` | `:sequence(30)` | `:sequence(90)` |
+|-|-|-|-|-|
+| 365 | 0.8% | 1.1% | **4.5%** | **6.8%** |
+| 20 | 0.05% | **11%** | | |
+
+A record of 20 samples has only 20 shifts, so even a real relation gets a p of about 1 in 20.
 
 ## Reading the result
 - **`mismatch`** is the root mean square distance to the nearest series that has exactly the

@@ -10,8 +10,8 @@ const look_alikes = 199
 
 const choices: List<(Text, Keep)> = [
   ("values alone", :seasons(1)),
-  // Small shifts do about as well as the real signal, so leaving them out would make p too low.
-  ("sequence", :sequence(1)),
+  // Small shifts do about as well as the real signal, so leaving out even 0 would make p too low.
+  ("sequence", :sequence(0)),
   ("rhythms", :rhythms),
   ("values and rhythms", :values_and_rhythms(1000)),
 ]
