@@ -66,12 +66,17 @@ A record of 20 samples has only 20 shifts, so even a real relation gets a p of a
   original's rhythms, in the original's standard deviations. 0 is perfect, and a plain shuffle of a
   slow signal gives about 1. Linked channels share one figure, which also counts their timing
   against each other. It's an average, so one of 16 channels can be up to four times further off.
-- **`warnings`** names each channel whose end doesn't lead smoothly into its start: a `:jump` or a
-  `:bend` over three times the channel's usual one. Shifts and phases treat the series as a loop, so
-  that break gets into the surrogates. Trim the series or remove its trend. A count of 0 gets just
-  the warnings.
-- **A trend can hide in noise, and get no warning,** since only the samples beside the join are
-  looked at. It still makes unrelated signals look related, so remove it whether you're warned or not.
+- **`warnings`** names each channel whose end doesn't lead smoothly into its start: a `:jump`, a
+  `:bend` or a `:drift` over three times the channel's usual one. A channel gets just the first of
+  those. Shifts and phases treat the series as a loop, so that break gets into the surrogates. Trim
+  the series or remove its trend. A count of 0 gets just the warnings.
+- **A `:drift` means that the channel may have a trend,** under noise that hides it from a jump. In
+  a channel of n samples, a stretch is √n of them in a row, rounded down. The drift is how far apart
+  the means of the first and last stretches are. The usual one is the root mean square of that
+  difference, over every pair of stretches that lie end to end inside the channel. A drift of at
+  most a billionth of the channel's standard deviation counts as none.
+- **A weak trend, or one in a short series, can still be missed.** It still makes unrelated signals
+  look related, so remove a trend whether you're warned or not.
 - **A surrogate can be the original again,** or a shift of it, by chance. That's likely with only a
   few cycles, or when iterating a very short, spiky or purely periodic series.
 - **Iterating linked channels can lead back to a shift of the original,** even in a long series. It
@@ -122,15 +127,17 @@ Proved of `make`, for every call that doesn't panic:
   improvement, and `:out_of_steps` when it used every step and each improved on the one before.
 - A channel's mismatch and likeness are measured on the values that are returned, against the
   originals of just that channel and those linked to it. The two formulas are only tested.
-- A channel gets one warning if its jump or its bend measures over three times the usual, and
-  otherwise none. The warning has that ratio, and a jump comes first. Measuring them is only tested.
+- A channel gets one warning if its jump, bend or drift measures over three times the usual, and
+  otherwise none, whatever the method, the links or the count. The warning gives the first of those,
+  with that ratio. Measuring them is only tested, as is counting a tiny drift as none.
 
 Only tested, mostly against slow textbook definitions:
 - The Fourier transform, that `:rhythms` keeps the rhythms, and the formulas for the mismatch, the
-  likeness, a jump and a bend.
+  likeness, a jump, a bend and a drift.
 - That an iteration's steps are IAAFT's, alone or linked, with the values put back by rank.
 - That random choices are even, that channels which aren't linked get their own, and that a seed
-  repeats. The compiler does check that `make` reads no clock and no other random numbers.
+  repeats, and gives what it did before `:sequence(0)` and `:drift` were added. The compiler does
+  check that `make` reads no clock and no other random numbers.
 - That a plain shuffle, scrambled phases and an iteration favor no place, even among many ties.
 - How well an iteration scrambles, on a few kinds of series. test/likeness.stet checks the table
   above. Nothing limits the likeness: it's measured on every iteration, for you to read.

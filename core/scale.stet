@@ -25,6 +25,9 @@ pub fn Scale.is_constant(self) -> Bool { @spread == 0.0 }
 // Brings the values between -1 and 1. That's done by a power of two, so equal steps stay equal.
 pub fn Scale.reduced(self, values: [F64]) -> List<F64> { values.map(x => x.ldexp(-@exponent)) }
 
+// The standard deviation of the reduced values.
+pub fn Scale.reduced_deviation(self) -> F64 { @spread }
+
 // Gives the channel a mean of 0 and a standard deviation of 1, or all zeros if it's constant.
 pub fn Scale.standardized(self, values: [F64]) -> List<F64> {
   if @is_constant() { return List.filled(values.size, 0.0) }

@@ -1,8 +1,8 @@
-import math { tau }
+import math { pi, tau }
 import random
 import surrogates { BadJoin, Keep, Series }
 import ./model
-import ./samples { ramp, wandering }
+import ./samples { every_keep, ramp, wandering }
 
 fn warnings(channels: [List<F64>], keep: Keep = :rhythms) -> List<BadJoin> {
   var rng = random.new(1)
@@ -102,6 +102,104 @@ test "rough and smooth series get the model's warnings, in any units" (seed: u32
     // This one ends where it starts, so it can only bend.
     channels.push(List.filled_by(40, t => 39 * rough[..t].sum() - t * rough[..39].sum()))
   }
+
+  (unit, offset) = each((1.0, 0.0), (1.0.ldexp(1000), 0.0), (5e-324, 0.0), (-1.0, 4e15))
+  expect_model_warnings(channels, unit, offset)
+}
+
+// Its steps are large enough to hide its trend from a jump or a bend.
+fn rising_zigzag(length: Size) -> List<F64> {
+  List.filled_by(length, t => F64(if t % 2 == 0 { t + 20 } else { t }))
+}
+
+fn expect_drift(values: [F64], ratio: F64, tolerance: F64 = 1e-12) {
+  found = warnings([values])
+  expect found is [BadJoin { channel: 0, flaw: :drift, .. }]
+  expect found[0].ratio.is_near(ratio, tolerance)
+}
+
+test "a trend under a zigzag is a drift, in either direction and in any units" {
+  (unit, offset) = each((1.0, 0.0), (-1.0, 0.0), (1.0, 1e12), (1e306, 0.0), (5e-324, 0.0))
+  values = rising_zigzag(36).map(x => unit * x + offset)
+  expect_drift(values, 5.0)
+  expect_drift(values.reversed(), 5.0)
+}
+
+test "a drift's text says that there may be a trend" {
+  [warning] = warnings([List.filled(36, 0.1), rising_zigzag(36)]) else panic("no warning")
+  expect "{warning}"
+    == "the ends of channel 1 join with a drift 5.0 times its usual size, "
+      + "so the channel may have a trend"
+}
+
+test "a drift of just three usual ones is within the limit, even in large whole numbers" {
+  (unit, offset) = (each(1, 123_456_789, 1_000_000_000_001) + each(0..10), each(0.0, 4e15))
+  expect warnings([rising_zigzag(16).map(x => F64(unit) * x + offset)]).is_empty()
+}
+
+test "a stretch is the square root of the length, rounded down" {
+  expect_drift(rising_zigzag(17), 3.25)
+  expect_drift(rising_zigzag(24), 5.0)
+}
+
+test "a jump or a bend comes ahead of a drift, whatever the method, the links or the count" {
+  channels = [ramp(36), ramp(35) + [0.0], List.filled(36, 0.1), rising_zigzag(36)]
+  linked: List<List<Int>> = if each(false, true) { [[0, 1, 2, 3]] } else { [] }
+  (keep, count) = (each(every_keep() + [Keep.sequence(0)]), each(0, 2))
+  var rng = random.new(1)
+  found = surrogates.make(Series.new(channels, linked), keep, count, edit rng).warnings
+  expect found.map(warning => (warning.channel, warning.flaw))
+    == [(0, :jump), (1, :bend), (3, :drift)]
+  expect found[0].ratio.is_near(35.0, 1e-12)
+  expect found[1].ratio.is_near(5.664, 1e-3)
+  expect found[2].ratio.is_near(5.0, 1e-12)
+}
+
+test "rounding alone is no drift" {
+  expect warnings([List.filled_by(36, t => [0.1, 0.2, 0.7][t % 3])]).is_empty()
+  expect warnings([List.filled_by(144, t => (F64(t) * pi / 6.0).sin())]).is_empty()
+}
+
+// Its standard deviation is about one unit, and its drift is 30 times the slope.
+fn tilted(slope: F64, unit: F64) -> List<F64> {
+  List.filled_by(36, t => unit * ((-1.0).powi(t) + F64(t) * slope))
+}
+
+test "a drift counts only if it's over a billionth of the standard deviation" {
+  unit = each(1.0, 3e200, -7e-200)
+  expect warnings([tilted(1e-12, unit)]).is_empty()
+  expect_drift(tilted(1e-6, unit), 5.0, 1e-9)
+
+  // An offset makes the samples larger, but not their deviation. It also rounds their slope.
+  offset = unit * each(0.0, 100.0)
+  expect warnings([tilted(0.99e-9 / 30.0, unit).map(x => x + offset)]).is_empty()
+  expect_drift(tilted(1.01e-9 / 30.0, unit).map(x => x + offset), 5.0, 1e-3)
+}
+
+test "a drift is infinite where stretches that lie end to end never differ" {
+  widening = List.filled_by(17, t => F64(t) * (-1.0).powi(t))
+  expect warnings([widening]) == [BadJoin { channel: 0, flaw: :drift, ratio: F64.infinity() }]
+}
+
+test "a trend in white noise nearly always gets a warning, and the noise alone seldom does" {
+  set_time_limit(120s)
+  var rng = random.new(1)
+  noise = List.filled_by(1000, _ => List.filled_by(365, _ => rng.normal()))
+  rising = noise.map(values => List.filled_by(365, t => values[t] + 3.0 * F64(t) / 364.0))
+  expect warnings(noise).size < 30
+  expect warnings(rising).size > 980
+}
+
+type Length = Int where 2 <= it <= 150
+
+test "noisy trends of any length get the model's warnings, in any units" (
+  length: Length,
+  seed: Int,
+) {
+  var rng = random.new(seed)
+  channels = List.filled_by(12, rise => {
+    List.filled_by(length, t => rng.below(20) + 3 * rise * t / length)
+  })
 
   (unit, offset) = each((1.0, 0.0), (1.0.ldexp(1000), 0.0), (5e-324, 0.0), (-1.0, 4e15))
   expect_model_warnings(channels, unit, offset)

@@ -4,11 +4,15 @@ import math { tau }
 
 pub fn mean(values: [F64]) -> F64 { math.sum(values) / F64(values.size) }
 
+fn deviation(values: [F64]) -> F64 {
+  center = mean(values)
+  mean(values.map(x => (x - center) * (x - center))).sqrt()
+}
+
 // Returns the values in standard deviations of the original.
 fn standardized(values: [F64], original: [F64]) -> List<F64> {
-  center = mean(original)
-  deviation = mean(original.map(x => (x - center) * (x - center))).sqrt()
-  values.map(x => (x - center) / deviation)
+  (center, spread) = (mean(original), deviation(original))
+  values.map(x => (x - center) / spread)
 }
 
 // Returns the amplitude and the phase of the wave that goes round k times.
@@ -126,7 +130,23 @@ pub fn bad_join(values: [Int]) -> (Text, F64)? {
   bends = List.filled_by(last - 1, t => values[t] - 2 * values[t + 1] + values[t + 2])
   at_first = values[last] - 2 * values[0] + values[1]
   at_last = values[last - 1] - 2 * values[last] + values[0]
-  ("bend", try ratio_over_three(max(at_first.abs(), at_last.abs()), bends))
+  bend = max(at_first.abs(), at_last.abs())
+  if ratio_over_three(bend, bends) is some(ratio) { return ("bend", ratio) }
+
+  ("drift", try drift_over_three(values))
+}
+
+// Every stretch has the same width, so their sums have the same ratios as their means.
+fn drift_over_three(values: [Int]) -> F64? {
+  var width = 1
+  while (width + 1) * (width + 1) <= values.size { width += 1 }
+
+  sums = List.filled_by(values.size - width + 1, t => values[t..t + width].sum())
+  drift = sums[values.size - width] - sums[0]
+  if F64(drift.abs()) / F64(width) <= 1e-9 * deviation(values.map(x => F64(x))) { return none }
+
+  usual = List.filled_by(values.size - 2 * width + 1, t => sums[t + width] - sums[t])
+  ratio_over_three(drift, usual)
 }
 
 fn ratio_over_three(flaw: Int, usual: [Int]) -> F64? {
