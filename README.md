@@ -142,4 +142,6 @@ Only tested, mostly against slow textbook definitions:
 - How well an iteration scrambles, on a few kinds of series. test/likeness.stet checks the table
   above. Nothing limits the likeness: it's measured on every iteration, for you to read.
 
-Indexes in the numeric code are checked at run time.
+Inside the package, it's proved that a call builds its Fourier tables at most once, and that
+`Rhythms.of` is only given channels of their length. Indexes in the numeric code are checked at run
+time.

@@ -26,6 +26,8 @@ pub type Group {
   rhythms: Rhythms,
 }
   claim every values in @channels { values.size == @length }
+  // A transform's length, which `Rhythms.of` asks about, is only known if making it returns.
+  claim RealFourier.new(@length) returns _
   claim identical(@rhythms, Rhythms.of(@channels, RealFourier.new(@length)))
   claim @rhythms.is_of(@channels)
 

@@ -24,7 +24,7 @@ pub type Rhythms {
 pub data Comparison { mismatch: F64, agreements: List<Complex> }
 
 pub fn Rhythms.of(channels: [List<F64>], transform: RealFourier) -> Rhythms {
-  require channels.all(values => values.size == transform.length)
+  proved require every values in channels { values.size == transform.length }
 
   claim if transform.is_for(transform.length) { result.is_of(channels) }
 
