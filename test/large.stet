@@ -1,9 +1,11 @@
-// Runs every method on long series, one of a length that factors well and one of a prime length.
+// Runs every method on long series, and measures a drift in them. One length factors well, and the
+// other is prime.
 
 import random
 import surrogates { Keep, Series }
 
 data Wrong { length: Int, method: Int }
+data WrongDrift { length: Int }
 
 fn check(length: Size) {
   var rng = random.new(length), level = 0.0
@@ -33,7 +35,24 @@ fn check(length: Size) {
   }
 }
 
+// A zigzag hides this line's jump, and cancels out of a stretch, whose width has to be even. The
+// samples aren't whole numbers, so rounding has a chance to build up in a moving sum.
+fn check_drift(length: Size, width: Size) {
+  var rng = random.new(1)
+  values = List.filled_by(length, t => 0.1 * F64(t + t % 2 * length))
+  [warning] = surrogates.make(Series.of(values), :rhythms, 0, edit rng).warnings
+    else fail WrongDrift { length }
+
+  Console.print("{length} samples: {warning}")
+  expected = F64(length - width) / F64(width)
+  if not (warning.flaw is :drift and warning.ratio.is_near(expected, 1e-9)) {
+    fail WrongDrift { length }
+  }
+}
+
 fn main() {
   check(1_000_000)
   check(100_003)
+  check_drift(1_000_000, 1000)
+  check_drift(100_003, 316)
 }
