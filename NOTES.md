@@ -1,7 +1,10 @@
 # Notes
 
 ## Open questions about the spec
-None.
+- **Should a jump or a bend of exactly three lose a warning that only rounding gives it?** With steps
+  of about a hundred million, squares are rounded, so 123456791 times [0, 1, 0, 1, 2, 3, 4, 3] has
+  always had a jump of 3.0000000000000004. Rule 6 would drop that warning, and rule 9 keeps it. We
+  keep it, since a spare warning does less harm. A drift's squares are added exactly.
 
 ## Rules that must always hold
 1. A surrogate that keeps my values is an exact rearrangement of them: none is lost, repeated or
@@ -31,8 +34,9 @@ None.
 - Every channel of a series has the same cycle boundaries. Channels with their own need their own call.
 - A constant channel is returned as it is, gets no warning, and doesn't count in a linked mismatch
   or likeness. Alone, it gets 0 for both.
-- The limit for a jump, a bend or a drift is three, and exactly three gets no warning. Warnings
-  don't depend on the method, the links or the count.
+- The limit for a jump, a bend or a drift is three, and exactly three gets no warning. Within
+  rounding of three it can go either way, as when the samples are tenths, which an F64 can't hold.
+- Warnings don't depend on the method, the links or the count.
 - A drift compares the means of a channel's first and last stretches, whose size is the square root
   of its length, rounded down. One of at most a billionth of the channel's standard deviation counts
   as none. That deviation divides by the length, as the mismatch's does, and not by one less.

@@ -76,7 +76,9 @@ A record of 20 samples has only 20 shifts, so even a real relation gets a p of a
   difference, over every pair of stretches that lie end to end inside the channel. A drift of at
   most a billionth of the channel's standard deviation counts as none.
 - **A weak trend, or one in a short series, can still be missed.** It still makes unrelated signals
-  look related, so remove a trend whether you're warned or not.
+  look related, so remove a trend whether you're warned or not. Of 365 samples of white noise, 1%
+  get a warning, about half do if they rise by one standard deviation, and nearly all if by three.
+  With 20 samples, even a rise of three is missed about half the time.
 - **A surrogate can be the original again,** or a shift of it, by chance. That's likely with only a
   few cycles, or when iterating a very short, spiky or purely periodic series.
 - **Iterating linked channels can lead back to a shift of the original,** even in a long series. It

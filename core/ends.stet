@@ -114,7 +114,7 @@ fn ratio_at_join(changes: [F64], at_join: Size) -> F64 {
   // Without this, a constant channel would give 0 / 0.
   if largest == 0.0 { return 0.0 }
 
-  // There's only one division, so rounding can't push whole numbers that are at the limit over it.
+  // There's only one division, so rounding can't push small whole numbers over the limit.
   (largest * largest * F64(inside.size) / math.dot(inside, inside)).sqrt()
 }
 
