@@ -1,10 +1,7 @@
 # Notes
 
 ## Open questions about the spec
-- **Should a jump or a bend of exactly three lose a warning that only rounding gives it?** With steps
-  of about a hundred million, squares are rounded, so 123456791 times [0, 1, 0, 1, 2, 3, 4, 3] has
-  always had a jump of 3.0000000000000004. Rule 6 would drop that warning, and rule 9 keeps it. We
-  keep it, since a spare warning does less harm. A drift's squares are added exactly.
+None.
 
 ## Rules that must always hold
 1. A surrogate that keeps my values is an exact rearrangement of them: none is lost, repeated or
@@ -14,11 +11,17 @@
 4. Iteration gives me the best match that it saw, and says truly whether it settled or ran out of steps.
 5. The mismatch and the likeness that I'm told are those of the surrogate that I'm given.
 6. I get one warning for a channel just when its jump, bend or drift is over three times the usual,
-   and it gives the first of those with its true ratio.
+   and it gives the first of those with its true ratio. A warning that only rounding gives may stay.
 7. The same series and the same random numbers give me the same surrogates.
 8. A valid series is accepted, and so is a request within the limits below, unless a new value overflows.
-9. A request that worked before `:drift` and `:sequence(0)` were added gives me the same surrogates
-   from the same random numbers, and keeps each warning that it had.
+9. A request that worked in an earlier version gives me the same surrogates from the same random
+   numbers, and keeps each warning that it had.
+10. A test uses just the surrogates that I'd get by asking for them with the same series, choice,
+    count and random numbers, and leaves those numbers in the same state.
+11. My p counts just the surrogates that did as well as my data, scored in the same way. It's never
+    0, and the adjusted p lies between it and 1.
+12. I never get a p for channels that are linked. Removing a trend or seasons keeps my links.
+13. A test's memory doesn't grow with the count, beyond the scores.
 
 ## Other rules
 - A request is refused if it leaves nothing to scramble. `min_shift` runs from 0 to half the length
@@ -46,3 +49,14 @@
   its own values back by its own ranks, and a link shares one mismatch.
 - An iteration has settled when one more step doesn't improve the match, which needn't be a good one.
 - An iteration breaks ties by the random phases that it began with, and draws no more numbers.
+- Seasons are counted from the first sample. If one channel's remainder would overflow, the whole
+  removal is refused, and names the first such channel.
+- Half of an odd length is rounded down, for a lag as for a period.
+- A test with several faults is refused for the first that's found: in its pairs, one by one, and then
+  in its count, its lags and what to keep.
+- A test can fail with `:values_too_large` after drawing random numbers, as `make` does, even if the
+  channel that overflows is in no pair. Every other refusal comes before any is drawn.
+- Surrogates are compared with a pair's score. If lags tie, the reported correlation can be up to 1e-9
+  weaker than that score. Rounding can take either a trace past 1.
+- Each p and adjusted p is a fraction of 1 + count that's rounded once, so one that should be just
+  0.05 passes `p <= 0.05`.
