@@ -8,12 +8,15 @@ import ./core/ends
 import ./core/group { Group, Scrambled, is_kept, is_measured, share_phase_shifts }
 import ./core/iteration
 import ./core/keep as keeping
+import ./core/patterns
 import ./core/real_fourier { RealFourier }
 import ./core/series as checked
 
 pub type Series = checked.Series
 pub type Place = checked.Place
 pub type BadSeries = checked.BadSeries
+pub type Pattern = patterns.Pattern
+pub type BadRemoval = patterns.BadRemoval
 pub type Keep = keeping.Keep
 pub type BadKeep = keeping.BadKeep
 pub type Change = group.Change

@@ -25,6 +25,9 @@ pub fn Scale.is_constant(self) -> Bool { @spread == 0.0 }
 // Brings the values between -1 and 1. That's done by a power of two, so equal steps stay equal.
 pub fn Scale.reduced(self, values: [F64]) -> List<F64> { values.map(x => x.ldexp(-@exponent)) }
 
+// Undoes `reduced`. A value that an F64 can't hold comes out infinite.
+pub fn Scale.unreduced(self, reduced: [F64]) -> List<F64> { reduced.map(x => x.ldexp(@exponent)) }
+
 // The standard deviation of the reduced values.
 pub fn Scale.reduced_deviation(self) -> F64 { @spread }
 

@@ -1,5 +1,7 @@
 // A checked time series, whose channels are sorted into groups that are scrambled together.
 
+import ./patterns { BadRemoval, Pattern, remainder }
+
 pub type BadSeries =
   | no_channels
   | too_short
@@ -100,6 +102,27 @@ pub fn Series.new(take channels: List<List<F64>>, linked: [List<Int>] = []) -> S
   }
 
   Series { channels, length, groups, places }
+}
+
+// Returns a series with the same links, in which each channel has lost its own least-squares fit.
+pub fn Series.without(self, pattern: Pattern) -> Series fails BadRemoval {
+  claim (fails :period_out_of_range) == (pattern.period() < 1 or 2 * pattern.period() > @length)
+  claim if succeeds { result.groups == @groups and result.places == @places }
+  claim if succeeds {
+    result.length == @length and every channel, values in result.channels {
+      identical(values, remainder(@channels[channel], pattern))
+        and every x in values { x.is_finite() }
+    }
+  }
+
+  if not (1 <= pattern.period() <= @length / 2) { fail :period_out_of_range }
+
+  channels = @channels.map(values => remainder(values, pattern))
+  if channels.find_where(values => values.any(x => not x.is_finite())) is some(channel) {
+    fail :remainder_too_large(channel)
+  }
+
+  Series { channels, length: @length, groups: @groups, places: @places }
 }
 
 // Checks the samples, and returns how many each channel has.

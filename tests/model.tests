@@ -154,3 +154,27 @@ fn ratio_over_three(flaw: Int, usual: [Int]) -> F64? {
   if flaw * flaw * usual.size <= 9 * squares { return none }
   F64(flaw.abs()) / (F64(squares) / F64(usual.size)).sqrt()
 }
+
+// What least squares leaves of the values, by Gram-Schmidt. There's a column for each season, and
+// one for the time if there's a slope.
+pub fn remainder(values: [F64], period: Size, has_slope: Bool) -> List<F64> {
+  var columns = List<List<F64>>()
+  if has_slope { columns.push(List.filled_by(values.size, t => F64(t))) }
+  for season in 0..period {
+    columns.push(List.filled_by(values.size, t => if t % period == season { 1.0 } else { 0.0 }))
+  }
+
+  var axes = List<List<F64>>()
+  for column in columns { axes.push(perpendicular_part(column, axes)) }
+  perpendicular_part(values, axes)
+}
+
+fn perpendicular_part(values: [F64], axes: [List<F64>]) -> List<F64> {
+  var rest = copy values
+  for axis in axes {
+    share = math.dot(rest, axis) / math.dot(axis, axis)
+    for t, x in axis { rest[t] -= share * x }
+  }
+
+  rest
+}

@@ -47,3 +47,8 @@ pub fn skewed(length: Size, seed: Int) -> List<F64> {
 pub fn six_channels(length: Size) -> List<List<F64>> {
   List.filled_by(6, channel => skewed(length, channel).map(x => 10.0.powi(channel) * x))
 }
+
+pub fn expect_near(found: [F64], expected: [F64]) {
+  expect found.size == expected.size
+  for at, x in found { expect (x - expected[at]).abs() <= 1e-11 }
+}
