@@ -58,5 +58,5 @@ None.
   channel that overflows is in no pair. Every other refusal comes before any is drawn.
 - Surrogates are compared with a pair's score. If lags tie, the reported correlation can be up to 1e-9
   weaker than that score. Rounding can take either a trace past 1.
-- Each p and adjusted p is a fraction of 1 + count that's rounded once, so one that should be just
-  0.05 passes `p <= 0.05`.
+- Each p and adjusted p is a fraction of 1 + count that's rounded once, so an adjusted p of three
+  times 0.05 passes `p <= 0.15`.
