@@ -1,5 +1,6 @@
 // Makes surrogates: random look-alikes of a time series that keep chosen properties, such as its
-// values, rhythms or seasons, and scramble everything else.
+// values, rhythms or seasons, and scramble everything else. Uses them to test whether two channels
+// are related, or only look it.
 
 pub module
 
@@ -8,6 +9,8 @@ import ./core/ends
 import ./core/group { Group, Scrambled, is_kept, is_measured, share_phase_shifts }
 import ./core/iteration
 import ./core/keep as keeping
+import ./core/lags as lagging { peaks }
+import ./core/pairs as pairing { can_test, check_test, relations }
 import ./core/patterns
 import ./core/real_fourier { RealFourier }
 import ./core/series as checked
@@ -24,6 +27,9 @@ pub type Iteration = iteration.Iteration
 pub type Ending = iteration.Ending
 pub type BadJoin = ends.BadJoin
 pub type Flaw = ends.Flaw
+pub type Lags = lagging.Lags
+pub type Relation = pairing.Relation
+pub type BadTest = pairing.BadTest
 
 // There's a warning for each channel whose two ends join badly.
 pub data Batch { surrogates: List<Surrogate>, warnings: List<BadJoin> }
@@ -38,6 +44,12 @@ pub data Channel {
   // share one figure, which also counts any change in their timing against each other.
   mismatch: F64,
   change: Change,
+}
+
+pub data Findings {
+  // There's one for each pair, in the same order.
+  relations: List<Relation>,
+  warnings: List<BadJoin>,
 }
 
 // Makes `count` surrogates. Calls that share an Rng give the same ones as a single larger call, so
@@ -65,10 +77,7 @@ pub fn make(series: Series, keep: Keep, count: Size, edit rng: Rng) -> Batch fai
   claim RealFourier.new.calls.size <= 1
 
   keep.check(series.length)
-  transform = RealFourier.new(series.length)
-  groups = series.groups.map(
-    members => Group.new(members.map(channel => series.channels[channel]), transform)
-  )
+  groups = groups_of(series)
 
   var surrogates = List<Surrogate>()
   for made in 0..count {
@@ -78,6 +87,43 @@ pub fn make(series: Series, keep: Keep, count: Size, edit rng: Rng) -> Batch fai
   }
 
   Batch { surrogates, warnings: bad_joins(series) }
+}
+
+// Tests whether each pair of channels is related, at any of the lags. It uses the surrogates that
+// `make` would give, and each gets to pick its own best lag, as the data does.
+pub fn test_pairs(
+  series: Series,
+  pairs: [(Int, Int)],
+  lags: Lags,
+  keep: Keep,
+  count: Int,
+  edit rng: Rng,
+) -> Findings fails BadTest | BadKeep uses nothing {
+  check_test(series, pairs, lags, count)
+  keep.check(series.length)
+  groups = groups_of(series)
+
+  // Each surrogate is dropped once it's scored, so only the scores grow with the count.
+  var scores = List.filled(pairs.size, List<F64>())
+  for _ in 0..count {
+    surrogate = make_one(series, groups, keep, edit rng)
+    channels = surrogate.channels.map(channel => channel.values)
+    for at, peak in peaks(channels, pairs, lags) { scores[at].push(peak.score) }
+  }
+
+  Findings {
+    relations: relations(peaks(series.channels, pairs, lags), scores, count),
+    warnings: bad_joins(series),
+  }
+}
+
+fn groups_of(series: Series) -> List<Group> {
+  claim are_groups_of(result, series)
+
+  transform = RealFourier.new(series.length)
+  series.groups.map(
+    members => Group.new(members.map(channel => series.channels[channel]), transform)
+  )
 }
 
 fn bad_joins(series: Series) -> List<BadJoin> {

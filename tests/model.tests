@@ -178,3 +178,47 @@ fn perpendicular_part(values: [F64], axes: [List<F64>]) -> List<F64> {
 
   rest
 }
+
+pub fn lagged_correlation(first: [F64], second: [F64], lag: Int) -> F64 {
+  if first.all(x => x == first[0]) or second.all(x => x == second[0]) { return 0.0 }
+
+  later = standardized(second, second)
+  var products = 0.0
+  for t, x in standardized(first, first) {
+    if later.get(t + lag) is some(y) { products += x * y }
+  }
+
+  products / F64(first.size)
+}
+
+pub fn score(first: [F64], second: [F64], lowest: Int, highest: Int) -> F64 {
+  var largest = 0.0
+  for lag in lowest..=highest {
+    largest = max(largest, lagged_correlation(first, second, lag).abs())
+  }
+
+  largest
+}
+
+// Tries 0, 1, -1, 2, -2 and so on, until one ties with the score.
+pub fn best_lag(first: [F64], second: [F64], lowest: Int, highest: Int) -> Int {
+  best = score(first, second, lowest, highest)
+  for distance in 0..first.size {
+    for lag in [distance, -distance] {
+      ties = best - lagged_correlation(first, second, lag).abs() <= 1e-9
+      if lowest <= lag <= highest and ties { return lag }
+    }
+  }
+
+  panic("no lag ties with the score")
+}
+
+// Holm's rule with no sorting. Each p that's no larger is multiplied by how many are no smaller.
+pub fn adjusted_p(p: F64, all: [F64]) -> F64 {
+  var largest = 0.0
+  for other in all.filter(x => x <= p) {
+    largest = max(largest, other * F64(all.count(x => x >= other)))
+  }
+
+  min(largest, 1.0)
+}

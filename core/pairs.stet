@@ -1,0 +1,93 @@
+// What a test of pairs of channels may ask for, and what it finds.
+
+import ./lags { Lags, Peak }
+import ./p_values { adjusted_ranks, p_value, rank_among }
+import ./series { Series }
+
+pub data Relation {
+  // Where the correlation is strongest. At a positive lag, the second channel follows the first.
+  lag: Int,
+  correlation: F64,
+  // The share of the surrogates that beat or tie the pair's score. The data counts as one of them.
+  p: F64,
+  // The same, allowing for how many pairs were tested.
+  adjusted_p: F64,
+  // Each surrogate's largest absolute correlation at any of the lags.
+  surrogate_scores: List<F64>,
+}
+
+// Says why a test can't be made. The numbers are those of channels.
+pub type BadTest =
+  | no_pairs
+  | no_such_channel(Int)
+  | paired_with_itself(Int)
+  | linked_pair(Int, Int)
+  | count_below_one
+  | lags_out_of_order
+  | lag_out_of_range
+
+pub BadTest is Shown {
+  fn text(self) -> Text {
+    match self {
+      :no_pairs => "a test needs at least one pair of channels"
+      :no_such_channel(channel) => "a pair names channel {channel}, which doesn't exist"
+      :paired_with_itself(channel) => "channel {channel} is paired with itself"
+      :linked_pair(first, second) =>
+        "channels {first} and {second} are linked, so their surrogates would keep their timing"
+      :count_below_one => "a test needs at least one surrogate"
+      :lags_out_of_order => "the lowest lag is above the highest"
+      :lag_out_of_range => "a lag can't be more than half the series' length, either way"
+    }
+  }
+}
+
+pub fn check_test(series: Series, pairs: [(Int, Int)], lags: Lags, count: Int) fails BadTest {
+  claim succeeds == can_test(series, pairs, lags, count)
+
+  if pairs.is_empty() { fail :no_pairs }
+  for (first, second) in pairs {
+    first_place = series.places.get(first) else fail :no_such_channel(first)
+    second_place = series.places.get(second) else fail :no_such_channel(second)
+    if first == second { fail :paired_with_itself(first) }
+    if first_place.group == second_place.group { fail :linked_pair(first, second) }
+  }
+
+  if count < 1 { fail :count_below_one }
+  if lags.lowest > lags.highest { fail :lags_out_of_order }
+
+  half = series.length / 2
+  if lags.lowest < -half or lags.highest > half { fail :lag_out_of_range }
+}
+
+// Each pair has a peak in the data, and a list of its surrogates' scores.
+pub fn relations(observed: [Peak], take scores: List<List<F64>>, count: Size) -> List<Relation> {
+  proved require scores.size == observed.size and every list in scores { list.size == count }
+
+  ranks = List.filled_by(observed.size, at => rank_among(observed[at].score, scores[at]))
+  adjusted = adjusted_ranks(ranks, count)
+
+  var found = List<Relation>()
+  for at, surrogate_scores in take scores {
+    found.push(Relation {
+      lag: observed[at].lag,
+      correlation: observed[at].correlation,
+      p: p_value(ranks[at], count),
+      adjusted_p: p_value(adjusted[at], count),
+      surrogate_scores,
+    })
+  }
+
+  found
+}
+
+pub spec fn can_test(series: Series, pairs: [(Int, Int)], lags: Lags, count: Int) -> Bool {
+  pairs.size >= 1
+    and count >= 1
+    and -series.length <= 2 * lags.lowest <= 2 * lags.highest <= series.length
+    and every (first, second) in pairs {
+      0 <= first < series.channels.size
+        and 0 <= second < series.channels.size
+        and first != second
+        and not series.are_linked(first, second)
+    }
+}

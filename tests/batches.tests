@@ -1,0 +1,70 @@
+// A test has to find just what an analyst would work out by hand, from a batch with the same seed.
+
+import random
+import surrogates { Keep, Lags, Series, make, test_pairs }
+import ./model
+import ./samples { every_keep, expect_near, ramp, skewed, wandering }
+
+const count = 7
+
+fn expect_as_by_hand(series: Series, pairs: [(Int, Int)], lags: Lags, keep: Keep, seed: Int) {
+  var testing = random.new(seed), making = random.new(seed)
+  findings = test_pairs(series, pairs, lags, keep, count, edit testing)
+  batch = make(series, keep, count, edit making)
+  expect testing.next() == making.next()
+  expect findings.warnings == batch.warnings
+  expect findings.relations.size == pairs.size
+
+  all_p = findings.relations.map(found => found.p)
+  for at, (a, b) in pairs {
+    (found, first, second) = (findings.relations[at], series.channels[a], series.channels[b])
+    expect found.lag == model.best_lag(first, second, lags.lowest, lags.highest)
+    expect_near([found.correlation], [model.lagged_correlation(first, second, found.lag)])
+
+    score = model.score(first, second, lags.lowest, lags.highest)
+    scores = batch.surrogates.map(made => {
+      model.score(made.channels[a].values, made.channels[b].values, lags.lowest, lags.highest)
+    })
+
+    expect_near(found.surrogate_scores, scores)
+    expect found.p == F64(1 + scores.count(other => score - other <= 1e-9)) / F64(1 + count)
+    expect_near([found.adjusted_p], [model.adjusted_p(found.p, all_p)])
+  }
+}
+
+test "a test of one pair scrambles the whole series, as a batch does" (seed: Int) {
+  // The ramp is in no pair, and brings a warning.
+  series = Series.new([ramp(30), wandering(30, 1), skewed(30, 2)], linked: [[0, 2]])
+  expect_as_by_hand(series, [(2, 1)], Lags { lowest: -2, highest: 4 }, each(every_keep()), seed)
+}
+
+// With so few levels, lags and scores often tie, and channels are often constant.
+type Level = Int where 0 <= it <= 2
+type Rows = List<[Level; 4]> where 2 <= it.size <= 12
+
+test "so does a test of many pairs that are full of ties" (rows: Rows, seed: Int) {
+  channels = List.filled_by(4, at => rows.map(row => F64(row[at])))
+  series = Series.new(channels, linked: [[3, 0], []])
+  var rng = random.new(seed)
+  lowest = rng.between(-(rows.size / 2), rows.size / 2)
+  lags = Lags { lowest, highest: rng.between(lowest, rows.size / 2) }
+  for keep in [
+    Keep.sequence(0),
+    :cycles([0, 1, 2]),
+    :seasons(1),
+    :rhythms,
+    :values_and_rhythms(2),
+  ] {
+    expect_as_by_hand(series, [(0, 1), (2, 3), (1, 2), (1, 0), (0, 1)], lags, keep, seed)
+  }
+}
+
+test "a test overflows where a batch does, even in a channel that's in no pair" {
+  huge = wandering(30, 3).map(x => F64.max_value().copysign(x))
+  series = Series.new([wandering(30, 1), wandering(30, 2), huge])
+  lags = Lags { lowest: 0, highest: 0 }
+  var testing = random.new(1), making = random.new(1)
+  expect test_pairs(series, [(0, 1)], lags, :rhythms, count, edit testing) fails :values_too_large
+  expect make(series, :rhythms, count, edit making) fails :values_too_large
+  expect testing.next() == making.next()
+}

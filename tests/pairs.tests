@@ -1,0 +1,120 @@
+// Testing whether pairs of channels are related.
+
+import random
+import surrogates { Keep, Lags, Relation, Series, test_pairs }
+import ./samples { every_keep, wandering }
+
+const same_time = Lags { lowest: 0, highest: 0 }
+const rising: List<F64> = [0.1, 0.2, 0.4, 0.9]
+const early: List<F64> = [1.0, -1.0, 0.0, 0.0, 0.0, 0.0]
+const late: List<F64> = [0.0, 0.0, -1.0, 1.0, 0.0, 0.0]
+
+fn relation(first: [F64], second: [F64], lags: Lags, keep: Keep, count: Int) -> Relation {
+  var rng = random.new(1)
+  test_pairs(Series.new([first, second]), [(0, 1)], lags, keep, count, edit rng).relations[0]
+}
+
+test "a pair gets its best lag and the signed correlation there" {
+  (offset, unit) = each((0.0, 1.0), (1e12, 1e306))
+  (a, b) = (early.map(x => x + offset), late.map(x => x * unit))
+  forward = relation(a, b, Lags { lowest: -3, highest: 3 }, :rhythms, 9)
+  swapped = relation(b, a, Lags { lowest: -3, highest: 3 }, :rhythms, 9)
+  narrow = relation(a, b, Lags { lowest: 0, highest: 1 }, :rhythms, 9)
+  expect forward.lag == 2 and forward.correlation.is_near(-1.0, 1e-12)
+  expect swapped.lag == -2 and swapped.correlation.is_near(-1.0, 1e-12)
+  expect narrow.lag == 1 and narrow.correlation.is_near(0.5, 1e-12)
+}
+
+test "a channel that was all trend and seasons is related to nothing" {
+  fitted = List.filled_by(36, t => [0.1, 0.2, 0.7][t % 3] + 0.1 * F64(t))
+  series = Series.new([fitted, wandering(36, 1)]).without(:trend_and_seasons(3))
+  lags = Lags { lowest: -2, highest: 2 }
+  var rng = random.new(1)
+  found = test_pairs(series, [(0, 1)], lags, each(every_keep()), 19, edit rng).relations[0]
+  expect found.lag == 0 and found.correlation == 0.0 and found.p == 1.0
+}
+
+test "copies that always move together tie every time" {
+  expect relation(rising, rising, same_time, :sequence(2), 99).p == 1.0
+}
+
+test "copies of four samples line up again in a quarter of their shifts" {
+  expect 0.23 < relation(rising, rising, same_time, :sequence(0), 3999).p < 0.27
+}
+
+fn p_values(pairs: [(Int, Int)]) -> List<(F64, F64)> {
+  var rng = random.new(1)
+  noise = List.filled_by(200, _ => rng.normal())
+  series = Series.new([noise, noise, noise, List.filled(200, 0.1)])
+  findings = test_pairs(series, pairs, Lags { lowest: -5, highest: 5 }, :rhythms, 99, edit rng)
+  findings.relations.map(found => (found.p, found.adjusted_p))
+}
+
+test "each pair gets a p and an adjusted p, in the order asked" {
+  expect p_values([(0, 3), (0, 1), (1, 2)]) == [(1.0, 1.0), (0.01, 0.03), (0.01, 0.03)]
+}
+
+test "a repeated or swapped pair counts as another" {
+  expect p_values([(0, 1)]) == [(0.01, 0.01)]
+  expect p_values([(0, 1), (1, 0), (0, 1)]) == List.filled(3, (0.01, 0.03))
+}
+
+test "a bad test is refused by name, before any random number is drawn" {
+  raw = Series.new([early, late, late], linked: [[2, 0]])
+  series = each(raw, raw.without(:trend))
+  var rng = random.new(1), fresh = random.new(1)
+  expect test_pairs(series, [], same_time, :rhythms, 9, edit rng) fails :no_pairs
+  expect test_pairs(
+    series,
+    [(0, 1), (1, 3)],
+    same_time,
+    :rhythms,
+    9,
+    edit rng,
+  ) fails :no_such_channel(3)
+  expect test_pairs(series, [(-1, 1)], same_time, :rhythms, 9, edit rng) fails :no_such_channel(-1)
+  expect test_pairs(series, [(1, 1)], same_time, :rhythms, 9, edit rng) fails :paired_with_itself(1)
+  expect test_pairs(series, [(0, 1), (0, 2)], same_time, :rhythms, 9, edit rng) fails :linked_pair(
+    0,
+    2,
+  )
+  for count in [0, -1, Int.min_value()] {
+    expect test_pairs(series, [(0, 1)], same_time, :rhythms, count, edit rng) fails :count_below_one
+  }
+
+  backward = Lags { lowest: 1, highest: 0 }
+  expect test_pairs(series, [(0, 1)], backward, :rhythms, 9, edit rng) fails :lags_out_of_order
+  for (lowest, highest) in [(0, 4), (-4, 0), (4, 4), (Int.min_value(), Int.max_value())] {
+    lags = Lags { lowest, highest }
+    expect test_pairs(series, [(0, 1)], lags, :rhythms, 9, edit rng) fails :lag_out_of_range
+  }
+
+  expect test_pairs(
+    series,
+    [(0, 1)],
+    same_time,
+    :sequence(4),
+    9,
+    edit rng,
+  ) fails :min_shift_out_of_range
+  expect test_pairs(series, [(0, 1)], same_time, :seasons(4), 9, edit rng) fails :too_few_cycles
+  expect rng.next() == fresh.next()
+}
+
+test "linked copies are refused, even once their trend is removed" {
+  raw = Series.new([rising, rising], linked: [[0, 1]])
+  series = each(raw, raw.without(:trend))
+  var rng = random.new(1), fresh = random.new(1)
+  expect test_pairs(series, [(0, 1)], same_time, :sequence(0), 99, edit rng) fails :linked_pair(
+    0,
+    1,
+  )
+  expect rng.next() == fresh.next()
+}
+
+test "half of an odd length is rounded down" {
+  values = wandering(7, 1)
+  expect relation(values, values, Lags { lowest: -3, highest: 3 }, :rhythms, 1).lag == 0
+  lags = each(Lags { lowest: -4, highest: 3 }, Lags { lowest: -3, highest: 4 })
+  expect relation(values, values, lags, :rhythms, 1) fails :lag_out_of_range
+}
