@@ -12,6 +12,7 @@ import ./core/keep as keeping
 import ./core/lags as lagging { peaks }
 import ./core/pairs as pairing { can_test, check_test, relations }
 import ./core/patterns
+import ./core/quality
 import ./core/real_fourier { RealFourier }
 import ./core/series as checked
 
@@ -30,6 +31,8 @@ pub type Flaw = ends.Flaw
 pub type Lags = lagging.Lags
 pub type Relation = pairing.Relation
 pub type BadTest = pairing.BadTest
+pub type Quality = quality.Quality
+pub type Iterations = quality.Iterations
 
 // There's a warning for each channel whose two ends join badly.
 pub data Batch { surrogates: List<Surrogate>, warnings: List<BadJoin> }
@@ -49,6 +52,8 @@ pub data Channel {
 pub data Findings {
   // There's one for each pair, in the same order.
   relations: List<Relation>,
+  // There's one for each channel of the series, whether or not it's in a pair.
+  qualities: List<Quality>,
   warnings: List<BadJoin>,
 }
 
@@ -105,14 +110,19 @@ pub fn test_pairs(
 
   // Each surrogate is dropped once it's scored, so only the scores grow with the count.
   var scores = List.filled(pairs.size, List<F64>())
+  var qualities = List.filled(series.channels.size, Quality {})
   for _ in 0..count {
     surrogate = make_one(series, groups, keep, edit rng)
     channels = surrogate.channels.map(channel => channel.values)
     for at, peak in peaks(channels, pairs, lags) { scores[at].push(peak.score) }
+    for at, channel in surrogate.channels {
+      qualities[at] = quality.including(qualities[at], channel.mismatch, channel.change)
+    }
   }
 
   Findings {
     relations: relations(peaks(series.channels, pairs, lags), scores, count),
+    qualities,
     warnings: bad_joins(series),
   }
 }

@@ -1,11 +1,21 @@
 // A test has to find just what an analyst would work out by hand, from a batch with the same seed.
 
 import random
-import surrogates { Keep, Lags, Series, make, test_pairs }
+import surrogates { Channel, Iterations, Keep, Lags, Quality, Series, make, test_pairs }
 import ./model
-import ./samples { every_keep, expect_near, ramp, skewed, wandering }
+import ./samples { every_keep, expect_near, ramp, skewed, steps_of, wandering }
 
 const count = 7
+
+fn quality_by_hand(made: [Channel], keep: Keep) -> Quality {
+  worst_mismatch = made.map(channel => channel.mismatch).max() else panic("no surrogates")
+  if keep is not :values_and_rhythms(_) { return Quality { worst_mismatch, iterations: none } }
+
+  all_steps = made.map(channel => steps_of(channel))
+  highest_likeness = all_steps.map(steps => steps.likeness).max() else panic("no surrogates")
+  out_of_steps = all_steps.count(steps => steps.ending is :out_of_steps)
+  Quality { worst_mismatch, iterations: Iterations { highest_likeness, out_of_steps } }
+}
 
 fn expect_as_by_hand(series: Series, pairs: [(Int, Int)], lags: Lags, keep: Keep, seed: Int) {
   var testing = random.new(seed), making = random.new(seed)
@@ -14,6 +24,9 @@ fn expect_as_by_hand(series: Series, pairs: [(Int, Int)], lags: Lags, keep: Keep
   expect testing.next() == making.next()
   expect findings.warnings == batch.warnings
   expect findings.relations.size == pairs.size
+  expect findings.qualities == List.filled_by(series.channels.size, at => {
+    quality_by_hand(batch.surrogates.map(made => made.channels[at]), keep)
+  })
 
   all_p = findings.relations.map(found => found.p)
   for at, (a, b) in pairs {
@@ -36,6 +49,20 @@ test "a test of one pair scrambles the whole series, as a batch does" (seed: Int
   // The ramp is in no pair, and brings a warning.
   series = Series.new([ramp(30), wandering(30, 1), skewed(30, 2)], linked: [[0, 2]])
   expect_as_by_hand(series, [(2, 1)], Lags { lowest: -2, highest: 4 }, each(every_keep()), seed)
+}
+
+test "only the iterations that ran out of steps are counted" {
+  series = Series.new([skewed(30, 1), skewed(30, 2)])
+  lags = Lags { lowest: 0, highest: 0 }
+  max_steps = each(1, 4, 6, 8, 1000)
+  var testing = random.new(1), making = random.new(1)
+  findings = test_pairs(series, [(0, 1)], lags, :values_and_rhythms(max_steps), 20, edit testing)
+  settled = make(series, :values_and_rhythms(1000), 20, edit making).surrogates
+  for at, quality in findings.qualities {
+    need_more = settled.count(made => steps_of(made.channels[at]).mismatches.size > max_steps)
+    expect quality.iterations?.out_of_steps == need_more
+    if max_steps == 8 { expect 0 < need_more < 20 }
+  }
 }
 
 // With so few levels, lags and scores often tie, and channels are often constant.
