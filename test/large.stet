@@ -1,11 +1,12 @@
-// Runs every method on long series, and measures a drift in them. One length factors well, and the
-// other is prime.
+// Runs every method on long series, measures a drift in them, and tests them for a relation. One
+// length factors well, and the other is prime.
 
 import random
-import surrogates { Keep, Series }
+import surrogates { Keep, Lags, Series }
 
 data Wrong { length: Int, method: Int }
 data WrongDrift { length: Int }
+data WrongRelation { length: Int }
 
 fn check(length: Size) {
   var rng = random.new(length), level = 0.0
@@ -50,9 +51,40 @@ fn check_drift(length: Size, width: Size) {
   }
 }
 
+// Three channels share a trend and seasons. Under those, the second echoes the first's noise, and
+// the third has nothing, however much rounding a long fit could build up.
+fn check_relation(length: Size, period: Size) {
+  var rng = random.new(1)
+  noise = List.filled_by(length + 7, _ => rng.normal())
+  shared = List.filled_by(length, t => 0.1 * F64(t) + F64(t % period).sqrt())
+  series = Series.new([
+    List.filled_by(length, t => shared[t] + noise[t + 7]),
+    List.filled_by(length, t => shared[t] - noise[t]),
+    shared,
+  ]).without(:trend_and_seasons(period))
+
+  lags = Lags { lowest: -100, highest: 100 }
+  [echo, nothing] = surrogates.test_pairs(
+    series,
+    [(0, 1), (0, 2)],
+    lags,
+    :rhythms,
+    3,
+    edit rng,
+  ).relations else fail WrongRelation { length }
+
+  Console.print("{length} samples: a correlation of {echo.correlation} at lag {echo.lag}")
+  is_found = echo.lag == 7 and echo.correlation < -0.999 and echo.p == 0.25
+  if not (is_found and nothing.correlation == 0.0 and nothing.p == 1.0) {
+    fail WrongRelation { length }
+  }
+}
+
 fn main() {
   check(1_000_000)
   check(100_003)
   check_drift(1_000_000, 1000)
   check_drift(100_003, 316)
+  check_relation(1_000_000, 12)
+  check_relation(100_003, 365)
 }

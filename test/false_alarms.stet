@@ -1,0 +1,33 @@
+// Checks that a shared trend and yearly wave make unrelated records look related, and that once
+// they're removed, about 1 pair in 20 does, though each picks the best of 13 lags.
+
+import math { pi }
+import random { Rng }
+import surrogates { Lags, Series }
+
+data WrongRate { raw: Int, cleaned: Int }
+
+fn monthly_record(edit rng: Rng) -> List<F64> {
+  var x = 0.0
+  List.filled_by(240, t => {
+    x = 0.7 * x + rng.normal()
+    x + 4.0 * (F64(t) * pi / 6.0).sin() + F64(t) / 40.0
+  })
+}
+
+fn looks_related(series: Series, edit rng: Rng) -> Bool {
+  lags = Lags { lowest: -6, highest: 6 }
+  surrogates.test_pairs(series, [(0, 1)], lags, :rhythms, 19, edit rng).relations[0].p <= 0.05
+}
+
+fn main() {
+  var rng = random.new(1), raw = 0, cleaned = 0
+  for _ in 0..1000 {
+    series = Series.new([monthly_record(edit rng), monthly_record(edit rng)])
+    if looks_related(series, edit rng) { raw += 1 }
+    if looks_related(series.without(:trend_and_seasons(12)), edit rng) { cleaned += 1 }
+  }
+
+  Console.print("of 1,000 unrelated pairs, {raw} look related as they are, and {cleaned} cleaned")
+  if not (raw > 900 and 30 <= cleaned <= 80) { fail WrongRate { raw, cleaned } }
+}
