@@ -1,14 +1,20 @@
 // Finds the lag at which two channels are most strongly correlated.
 
 import math
+import ./real_fourier { RealFourier }
 import ./scale { Scale }
 
 // Figures that are equal on paper can differ by rounding, and that mustn't decide a lag or a p.
 const tie_margin = 1e-9
 
+// Each lag costs a pass over the samples, so past this many a Fourier transform is quicker.
+const most_direct_lags = 500
+
 // Both ends are included. Lag k pairs the first channel at t with the second at t + k, so at a
 // positive lag, the second follows the first.
 pub data Lags { lowest: Int, highest: Int }
+
+fn Lags.count(self) -> Size { @highest - @lowest + 1 }
 
 // `score` is the largest absolute correlation at any lag, and `correlation` ties with it.
 pub data Peak { score: F64, lag: Int, correlation: F64 }
@@ -16,37 +22,57 @@ pub data Peak { score: F64, lag: Int, correlation: F64 }
 // Returns a peak for each pair of channel numbers.
 pub fn peaks(channels: [List<F64>], pairs: [(Int, Int)], lags: Lags) -> List<Peak> {
   standard = channels.map(values => standardized(values))
-  pairs.map(((first, second)) => peak(standard[first], standard[second], lags))
+  pairs.map(((first, second)) => {
+    peak(correlations(standard[first], standard[second], lags), lags.lowest)
+  })
 }
 
 pub fn beats_or_ties(figure: F64, score: F64) -> Bool { figure >= score - tie_margin }
 
 fn standardized(values: [F64]) -> List<F64> { Scale.of(values).standardized(values) }
 
-// Of the lags that tie, this picks the nearest to 0, and then the positive one.
-fn peak(first: [F64], second: [F64], lags: Lags) -> Peak {
-  require lags.lowest <= lags.highest
-
-  var tried = List<(Int, F64)>(), score = 0.0
-  for lag in lags.lowest..=lags.highest {
-    figure = correlation_at(first, second, lag)
-    tried.push((lag, figure))
-    score = max(score, figure.abs())
-  }
-
-  tried.retain(((_, figure)) => beats_or_ties(figure.abs(), score))
-  nearest = tried.min_by(((lag, _)) => (lag.abs(), -lag)) else panic("a score ties with itself")
-  Peak { score, lag: nearest.0, correlation: nearest.1 }
+// The correlations run upward from the lowest lag. Of the lags that tie, this picks the nearest to
+// 0, and then the positive one.
+fn peak(figures: [F64], lowest_lag: Int) -> Peak {
+  score = figures.map(figure => figure.abs()).max() else panic("there's at least one lag")
+  tied =
+    List.filled_by(figures.size, at => at).filter(at => beats_or_ties(figures[at].abs(), score))
+  best = tied.min_by(at => ((lowest_lag + at).abs(), -at)) else panic("a score ties with itself")
+  Peak { score, lag: lowest_lag + best, correlation: figures[best] }
 }
 
 // The channels are already standardized.
-fn correlation_at(first: [F64], second: [F64], lag: Int) -> F64 {
-  overlap = first.size - lag.abs()
-  products = if lag >= 0 {
-    math.dot(first[..overlap], second[lag..])
+fn correlations(first: [F64], second: [F64], lags: Lags) -> List<F64> {
+  sums = if lags.count() <= most_direct_lags {
+    direct_sums(first, second, lags)
   } else {
-    math.dot(first[-lag..], second[..overlap])
+    transformed_sums(first, second, lags)
   }
 
-  products / F64(first.size)
+  sums.map(sum => sum / F64(first.size))
+}
+
+// For each lag, adds up the products where both samples exist.
+fn direct_sums(first: [F64], second: [F64], lags: Lags) -> List<F64> {
+  List.filled_by(lags.count(), at => {
+    lag = lags.lowest + at
+    overlap = first.size - lag.abs()
+    if lag >= 0 {
+      math.dot(first[..overlap], second[lag..])
+    } else {
+      math.dot(first[-lag..], second[..overlap])
+    }
+  })
+}
+
+// The same in n log n time. The channels are padded with zeros, so that no product wraps round.
+fn transformed_sums(first: [F64], second: [F64], lags: Lags) -> List<F64> {
+  size = 1 << (first.size - 1 + max(-lags.lowest, lags.highest)).bit_width()
+  transform = RealFourier.new(size)
+  padding = List.filled(size - first.size, 0.0)
+  (early, late) = (transform.spectrum(first + padding), transform.spectrum(second + padding))
+  sums = transform.values(List.filled_by(late.size, k => late[k].times(early[k].conjugate())))
+
+  // Adding 0 turns a constant channel's -0 into 0.
+  List.filled_by(lags.count(), at => sums[(lags.lowest + at).floor_mod(size)] + 0.0)
 }

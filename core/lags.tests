@@ -1,3 +1,5 @@
+import random
+
 const early: List<F64> = [1.0, -1.0, 0.0, 0.0, 0.0, 0.0]
 const late: List<F64> = [0.0, 0.0, -1.0, 1.0, 0.0, 0.0]
 
@@ -28,9 +30,8 @@ test "of the lags that tie, the nearest to 0 wins, and then the positive one" {
 test "a lag ties within 1e-9 of the score itself, and not of another lag that ties" {
   // The correlations at lags 0, 1 and 2 rise from 0.5 by this step.
   (step, lag) = each((0.49e-9, 0), (0.51e-9, 1), (0.99e-9, 1), (1.01e-9, 2))
-  second = List.filled_by(4, t => 0.5 + step * F64(t))
-  found = peak([4.0, 0.0, 0.0, 0.0], second, Lags { lowest: 0, highest: 2 })
-  expect found == Peak { score: second[2], lag, correlation: second[lag] }
+  figures = List.filled_by(3, at => 0.5 + step * F64(at))
+  expect peak(figures, 0) == Peak { score: figures[2], lag, correlation: figures[lag] }
 }
 
 test "a constant channel has a correlation of 0, at the lag nearest to 0" {
@@ -38,4 +39,32 @@ test "a constant channel has a correlation of 0, at the lag nearest to 0" {
   for found in peaks([List.filled(6, 0.1), early], [(0, 1), (1, 0)], Lags { lowest, highest }) {
     expect found.lag == lag and found.score == 0.0 and found.correlation.bits() == 0
   }
+}
+
+test "a transform gives the direct sums, for every range of lags" {
+  var rng = random.new(1)
+  for length in 2..=24 {
+    first = List.filled_by(length, _ => rng.normal())
+    second = List.filled_by(length, _ => rng.normal())
+    for lowest in -(length / 2)..=length / 2 {
+      for highest in lowest..=length / 2 {
+        direct = direct_sums(first, second, Lags { lowest, highest })
+        transformed = transformed_sums(first, second, Lags { lowest, highest })
+        expect transformed.size == direct.size
+        for at, sum in direct { expect (transformed[at] - sum).abs() < 1e-12 }
+      }
+    }
+  }
+}
+
+test "past the limit of direct sums, ties and constant channels follow the same rules" {
+  // The waves are a quarter of a period apart, so lags -1 and 1 tie.
+  length = 2 * most_direct_lags + 3
+  sine = List.filled_by(length, t => [0.0, 1.0, 0.0, -1.0][t % 4])
+  cosine = List.filled_by(length, t => [1.0, 0.0, -1.0, 0.0][t % 4])
+  lags = Lags { lowest: -most_direct_lags, highest: most_direct_lags }
+  found = peaks([sine, cosine, List.filled(length, 0.1)], [(0, 1), (1, 0), (0, 2), (2, 1)], lags)
+  expect found.map(one => one.lag) == [1, 1, 0, 0]
+  expect found[0].correlation < -0.99 and found[1].correlation > 0.99
+  expect found[2..].all(one => one.correlation.bits() == 0)
 }

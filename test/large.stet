@@ -53,7 +53,7 @@ fn check_drift(length: Size, width: Size) {
 
 // Three channels share a trend and seasons. Under those, the second echoes the first's noise, and
 // the third has nothing, however much rounding a long fit could build up.
-fn check_relation(length: Size, period: Size) {
+fn check_relation(length: Size, period: Size, furthest_lag: Size) {
   var rng = random.new(1)
   noise = List.filled_by(length + 7, _ => rng.normal())
   shared = List.filled_by(length, t => 0.1 * F64(t) + F64(t % period).sqrt())
@@ -63,7 +63,7 @@ fn check_relation(length: Size, period: Size) {
     shared,
   ]).without(:trend_and_seasons(period))
 
-  lags = Lags { lowest: -100, highest: 100 }
+  lags = Lags { lowest: -furthest_lag, highest: furthest_lag }
   [echo, nothing] = surrogates.test_pairs(
     series,
     [(0, 1), (0, 2)],
@@ -85,6 +85,6 @@ fn main() {
   check(100_003)
   check_drift(1_000_000, 1000)
   check_drift(100_003, 316)
-  check_relation(1_000_000, 12)
-  check_relation(100_003, 365)
+  check_relation(1_000_000, 12, 500_000)
+  check_relation(100_003, 365, 100)
 }
