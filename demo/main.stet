@@ -1,74 +1,73 @@
-// Asks whether two slowly wandering signals are related, or only look it. A correlation counts as
-// evidence only if few of the first signal's look-alikes do as well.
+// Asks which of three monthly records are related. They all share a trend and a yearly wave, but
+// only the river follows the rain.
 
-import math
+import math { tau }
 import random { Rng }
-import surrogates { Keep, Series }
+import surrogates { Keep, Lags, Series }
 
-const days = 365
-const look_alikes = 199
+const months = 240
+const look_alikes = 999
+const names: List<Text> = ["rain", "river", "prices"]
+const pairs = [(0, 1), (0, 2), (1, 2)]
 
 const choices: List<(Text, Keep)> = [
   ("values alone", :seasons(1)),
-  // Small shifts do about as well as the real signal, so leaving out even 0 would make p too low.
+  // A p-value needs every shift to be as likely, even 0.
   ("sequence", :sequence(0)),
   ("rhythms", :rhythms),
   ("values and rhythms", :values_and_rhythms(1000)),
 ]
 
-fn wandering(length: Size, edit rng: Rng) -> List<F64> {
+fn wandering(length: Size, memory: F64, edit rng: Rng) -> List<F64> {
   var level = 0.0
   List.filled_by(length, _ => {
-    level = 0.95 * level + rng.normal()
+    level = memory * level + rng.normal()
     level
   })
 }
 
-fn centered(values: [F64]) -> List<F64> {
-  mean = math.sum(values) / F64(values.size)
-  values.map(x => x - mean)
+fn with_trend_and_seasons(values: [F64]) -> List<F64> {
+  List.filled_by(values.size, t => values[t] + F64(t) / 40.0 + 4.0 * (tau * F64(t) / 12.0).sin())
 }
 
-fn correlation(first: [F64], second: [F64]) -> F64 {
-  (a, b) = (centered(first), centered(second))
-  math.dot(a, b) / (math.dot(a, a) * math.dot(b, b)).sqrt()
+// The river is two months behind the rain.
+fn records(edit rng: Rng) -> Series {
+  rain = wandering(months + 2, 0.7, edit rng)
+  river = rain[..months].map(x => x + rng.normal())
+  prices = wandering(months, 0.7, edit rng)
+  Series.new([
+    with_trend_and_seasons(rain[2..]),
+    with_trend_and_seasons(river),
+    with_trend_and_seasons(prices),
+  ])
 }
 
-// Returns the share of the look-alikes that correlate with `other` as strongly as `signal` does,
-// and the worst mismatch in their rhythms. The signal counts as one of them.
-fn p_value(signal: [F64], other: [F64], keep: Keep, count: Size, edit rng: Rng) -> (F64, F64) {
-  batch = surrogates.make(Series.of(signal), keep, count, edit rng)
-  observed = correlation(signal, other).abs()
-  var as_strong = 1, worst = 0.0
-  for surrogate in batch.surrogates {
-    channel = surrogate.channels[0]
-    if correlation(channel.values, other).abs() >= observed { as_strong += 1 }
-    worst = max(worst, channel.mismatch)
-  }
+fn report(title: Str, series: Series, keep: Keep, edit rng: Rng) {
+  lags = Lags { lowest: -6, highest: 6 }
+  findings = surrogates.test_pairs(series, pairs, lags, keep, look_alikes, edit rng)
 
-  (F64(as_strong) / F64(count + 1), worst)
-}
-
-fn report(title: Str, signal: [F64], other: [F64], edit rng: Rng) {
-  Console.print("{title}, with a correlation of {correlation(signal, other).to_fixed(2)}")
-  for (name, keep) in choices {
-    (p, worst) = p_value(signal, other, keep, look_alikes, edit rng)
+  Console.print(title)
+  for at, (first, second) in pairs {
+    found = findings.relations[at]
+    pair = "{names[first]} and {names[second]}".pad_end(16)
+    peak = "{found.correlation.to_fixed(2).pad_start(5)} at lag {found.lag}".pad_end(15)
     Console.print(
-      "  keeping {name.pad_end(18)}  p = {p.to_fixed(3)}  mismatch up to {worst.to_fixed(3)}"
+      "  {pair}  {peak}  p = {found.p.to_fixed(3)}, adjusted {found.adjusted_p.to_fixed(3)}"
     )
   }
+
+  mismatches = findings.qualities.map(quality => quality.worst_mismatch.to_fixed(3))
+  Console.print("  worst mismatches: {mismatches.join(", ")}")
+  for warning in findings.warnings { Console.print("  warning: {warning}") }
 }
 
 fn main() {
   var rng = random.new(1)
-  river = wandering(days, edit rng)
-  prices = wandering(days, edit rng)
-  lake = List.filled_by(days, day => river[day] + 0.7 * prices[day])
+  raw = records(edit rng)
+  report("As recorded, keeping rhythms", raw, :rhythms, edit rng)
 
-  for warning in surrogates.make(Series.of(river), :rhythms, 0, edit rng).warnings {
-    Console.print("warning: {warning}")
+  cleaned = raw.without(:trend_and_seasons(12))
+  for (name, keep) in choices {
+    report("Without trend and seasons, keeping {name}", cleaned, keep, edit rng)
   }
-
-  report("Unrelated signals", river, prices, edit rng)
-  report("Related signals", river, lake, edit rng)
 }
