@@ -9,8 +9,8 @@ import ./core/ends
 import ./core/group { Group, Scrambled, is_kept, is_measured, share_phase_shifts }
 import ./core/iteration
 import ./core/keep as keeping
-import ./core/lags as lagging { peaks }
-import ./core/pairs as pairing { can_test, check_test, relations }
+import ./core/lags as lagging { peak_of, peaks }
+import ./core/pairs as pairing { can_test, check_test, relations, reports }
 import ./core/patterns
 import ./core/quality
 import ./core/real_fourier { RealFourier }
@@ -104,6 +104,24 @@ pub fn test_pairs(
   count: Int,
   edit rng: Rng,
 ) -> Findings fails BadTest | BadKeep uses nothing {
+  spec is_allowed = can_test(series, pairs, lags, count) and keep.fits(series.length)
+
+  claim if is_allowed {
+    succeeds or (keep is :rhythms and fails BadKeep.values_too_large)
+  }
+
+  claim if not is_allowed { fails and identical(rng, old rng) }
+  claim if succeeds {
+    every (first, second) in pairs { not series.are_linked(first, second) }
+  }
+
+  claim if succeeds {
+    every found in result.relations { 0.0 < found.p <= found.adjusted_p <= 1.0 }
+  }
+
+  claim if succeeds { result.compares_with_data(series, pairs, lags) }
+  claim if succeeds { are_warnings_for(result.warnings, series.channels) }
+
   check_test(series, pairs, lags, count)
   keep.check(series.length)
   groups = groups_of(series)
@@ -111,7 +129,9 @@ pub fn test_pairs(
   // Each surrogate is dropped once it's scored, so only the scores grow with the count.
   var scores = List.filled(pairs.size, List<F64>())
   var qualities = List.filled(series.channels.size, Quality {})
-  for _ in 0..count {
+  for made in 0..count {
+    invariant scores.size == pairs.size and every list in scores { list.size == made }
+
     surrogate = make_one(series, groups, keep, edit rng)
     channels = surrogate.channels.map(channel => channel.values)
     for at, peak in peaks(channels, pairs, lags) { scores[at].push(peak.score) }
@@ -222,6 +242,17 @@ pub spec fn Surrogate.is_measured_against(self, series: Series) -> Bool {
 
 spec fn Surrogate.values_of(self, members: [Int]) -> [List<F64>] {
   members.map(channel => @channels[channel].values)
+}
+
+// Each pair's lag and correlation are the data's own, and its p counts the scores that did as well.
+pub spec fn Findings.compares_with_data(
+  self,
+  series: Series,
+  pairs: [(Int, Int)],
+  lags: Lags,
+) -> Bool {
+  @relations.size == pairs.size
+    and every at, found in @relations { reports(found, peak_of(series.channels, pairs[at], lags)) }
 }
 
 // Each channel that joins badly has one true warning, in order, and there are no others.

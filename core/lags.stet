@@ -21,6 +21,9 @@ pub data Peak { score: F64, lag: Int, correlation: F64 }
 
 // Returns a peak for each pair of channel numbers.
 pub fn peaks(channels: [List<F64>], pairs: [(Int, Int)], lags: Lags) -> List<Peak> {
+  claim result.size == pairs.size
+  claim every at, pair in pairs { identical(result[at], peak_of(channels, pair, lags)) }
+
   standard = channels.map(values => standardized(values))
   pairs.map(((first, second)) => {
     peak(correlations(standard[first], standard[second], lags), lags.lowest)
@@ -75,4 +78,12 @@ fn transformed_sums(first: [F64], second: [F64], lags: Lags) -> List<F64> {
 
   // Adding 0 turns a constant channel's -0 into 0.
   List.filled_by(lags.count(), at => sums[(lags.lowest + at).floor_mod(size)] + 0.0)
+}
+
+// Only claims call this. It looks at just the pair's own two channels.
+pub fn peak_of(channels: [List<F64>], pair: (Int, Int), lags: Lags) -> Peak {
+  peak(
+    correlations(standardized(channels[pair.0]), standardized(channels[pair.1]), lags),
+    lags.lowest,
+  )
 }

@@ -63,11 +63,18 @@ pub fn check_test(series: Series, pairs: [(Int, Int)], lags: Lags, count: Int) f
 pub fn relations(observed: [Peak], take scores: List<List<F64>>, count: Size) -> List<Relation> {
   proved require scores.size == observed.size and every list in scores { list.size == count }
 
+  claim result.size == observed.size and every at, found in result {
+    identical(found.surrogate_scores, (old scores)[at]) and reports(found, observed[at])
+  }
+
+  claim every found in result { 0.0 < found.p <= found.adjusted_p <= 1.0 }
+
   ranks = List.filled_by(observed.size, at => rank_among(observed[at].score, scores[at]))
   adjusted = adjusted_ranks(ranks, count)
 
   var found = List<Relation>()
   for at, surrogate_scores in take scores {
+    proof p_values.p_values_are_in_order(ranks[at], adjusted[at], count)
     found.push(Relation {
       lag: observed[at].lag,
       correlation: observed[at].correlation,
@@ -78,6 +85,15 @@ pub fn relations(observed: [Peak], take scores: List<List<F64>>, count: Size) ->
   }
 
   found
+}
+
+// The lag and the correlation are the peak's, and p counts just the scores that beat or tie its
+// score. The margin is written out here, so that a change to the code's constant breaks the proof.
+pub spec fn reports(found: Relation, peak: Peak) -> Bool {
+  as_good = found.surrogate_scores.count(score => score >= peak.score - 1e-9)
+  found.lag == peak.lag
+    and identical(found.correlation, peak.correlation)
+    and identical(found.p, F64(1 + as_good) / F64(1 + found.surrogate_scores.size))
 }
 
 pub spec fn can_test(series: Series, pairs: [(Int, Int)], lags: Lags, count: Int) -> Bool {
