@@ -78,6 +78,13 @@ pub fn make(series: Series, keep: Keep, count: Size, edit rng: Rng) -> Batch fai
 
   claim if succeeds { are_warnings_for(result.warnings, series.channels) }
 
+  claim if succeeds {
+    identical(rng, rng_after(series, keep, old rng, count))
+      and every at, surrogate in result.surrogates {
+        identical(surrogate, nth_surrogate(series, keep, old rng, at))
+      }
+  }
+
   // Fourier tables can be twenty times a channel's size, so all the groups share one set.
   claim RealFourier.new.calls.size <= 1
 
@@ -87,6 +94,10 @@ pub fn make(series: Series, keep: Keep, count: Size, edit rng: Rng) -> Batch fai
   var surrogates = List<Surrogate>()
   for made in 0..count {
     invariant surrogates.size == made
+    invariant identical(rng, rng_after(series, keep, old rng, made))
+    invariant every at, surrogate in surrogates {
+      identical(surrogate, nth_surrogate(series, keep, old rng, at))
+    }
 
     surrogates.push(make_one(series, groups, keep, edit rng))
   }
@@ -119,6 +130,16 @@ pub fn test_pairs(
     every found in result.relations { 0.0 < found.p <= found.adjusted_p <= 1.0 }
   }
 
+  // `make` claims the same of its surrogates and its random numbers.
+  claim if succeeds {
+    identical(rng, rng_after(series, keep, old rng, count))
+      and result.relations.size == pairs.size
+      and every at, found in result.relations {
+        found.surrogate_scores.size == count
+          and are_scores_of(found.surrogate_scores, pairs[at], lags, series, keep, old rng)
+      }
+  }
+
   claim if succeeds { result.compares_with_data(series, pairs, lags) }
   claim if succeeds { are_warnings_for(result.warnings, series.channels) }
 
@@ -131,10 +152,13 @@ pub fn test_pairs(
   var qualities = List.filled(series.channels.size, Quality {})
   for made in 0..count {
     invariant scores.size == pairs.size and every list in scores { list.size == made }
+    invariant identical(rng, rng_after(series, keep, old rng, made))
+    invariant every at, list in scores {
+      are_scores_of(list, pairs[at], lags, series, keep, old rng)
+    }
 
     surrogate = make_one(series, groups, keep, edit rng)
-    channels = surrogate.channels.map(channel => channel.values)
-    for at, peak in peaks(channels, pairs, lags) { scores[at].push(peak.score) }
+    for at, peak in peaks(surrogate.values(), pairs, lags) { scores[at].push(peak.score) }
     for at, channel in surrogate.channels {
       qualities[at] = quality.including(qualities[at], channel.mismatch, channel.change)
     }
@@ -205,6 +229,8 @@ fn channel_of(part: Scrambled, member: Size) -> Channel {
   Channel { values: part.channels[member], mismatch: part.mismatch, change: part.change }
 }
 
+fn Surrogate.values(self) -> List<List<F64>> { @channels.map(channel => channel.values) }
+
 // Each channel keeps what was asked, and linked channels were changed in the same way.
 pub spec fn Surrogate.stands_in_for(self, series: Series, keep: Keep) -> Bool {
   @channels.size == series.channels.size
@@ -242,6 +268,47 @@ pub spec fn Surrogate.is_measured_against(self, series: Series) -> Bool {
 
 spec fn Surrogate.values_of(self, members: [Int]) -> [List<F64>] {
   members.map(channel => @channels[channel].values)
+}
+
+// Only claims call this. It returns the next surrogate, or one with no channels if that fails, and
+// the random numbers that are left.
+fn draw(series: Series, keep: Keep, before: Rng) -> (Surrogate, Rng) {
+  var rng = before
+  surrogate = {
+    keep.check(series.length)
+    make_one(series, groups_of(series), keep, edit rng)
+  } catch _ {
+    Surrogate { channels: [] }
+  }
+
+  (surrogate, rng)
+}
+
+// The random numbers that are left once `count` surrogates have been made.
+pub spec fn rng_after(series: Series, keep: Keep, start: Rng, count: Int) -> Rng {
+  if count <= 0 {
+    start
+  } else {
+    draw(series, keep, rng_after(series, keep, start, count - 1)).1
+  }
+}
+
+pub spec fn nth_surrogate(series: Series, keep: Keep, start: Rng, at: Int) -> Surrogate {
+  draw(series, keep, rng_after(series, keep, start, at)).0
+}
+
+// Each surrogate in turn has had its own two channels scored, just as the data's are.
+pub spec fn are_scores_of(
+  scores: [F64],
+  pair: (Int, Int),
+  lags: Lags,
+  series: Series,
+  keep: Keep,
+  start: Rng,
+) -> Bool {
+  every at, score in scores {
+    identical(score, peak_of(nth_surrogate(series, keep, start, at).values(), pair, lags).score)
+  }
 }
 
 // Each pair's lag and correlation are the data's own, and its p counts the scores that did as well.
