@@ -97,6 +97,8 @@ fn Group.rephased(self, edit rng: Rng) -> Scrambled fails BadKeep {
 
   phase_shifts = @rhythms.random_phase_shifts(edit rng)
   channels = List.filled_by(@channels.size, member => @rhythms.rephased(member, phase_shifts))
+
+  // Each member is what the common phase shifts would make of it alone.
   prove every member, values in channels {
     values.size == @length and is_rephased(values, @channels[member], phase_shifts)
   }

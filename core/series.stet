@@ -152,8 +152,9 @@ fn declared_places(linked: [List<Int>], channel_count: Size) -> List<Place?> fai
 
   var places = List<Place?>.filled(channel_count, none)
   for group, link in linked {
-    // The places so far all come from the links that are done.
     invariant places.size == channel_count and are_sound(places, linked)
+
+    // The places so far all come from the links that are done.
     invariant every place in places {
       if place is some(known) { known.group < group }
     }
