@@ -13,7 +13,8 @@ None.
 6. I get one warning for a channel just when its jump, bend or drift is over three times the usual,
    and it gives the first of those with its true ratio. A warning that only rounding gives may stay.
 7. The same series and the same random numbers give me the same surrogates.
-8. A valid series is accepted, and so is a request within the limits below, unless a new value overflows.
+8. A valid series is accepted, and so is a request within the limits below and in README.md, unless
+   a new value overflows.
 9. A request that worked in an earlier version gives me the same surrogates from the same random
    numbers, and keeps each warning that it had.
 10. A test uses just the surrogates that I'd get by asking for them with the same series, choice,

@@ -1,9 +1,92 @@
 # surrogates
-A Stet package that makes random look-alikes of a time series. They keep the properties that you
-choose, and scramble everything else. Two signals can look related merely because both change
-slowly. If one's look-alikes match the other as well as the real one does, the match is no evidence.
+A Stet package that tells you whether your time series are related, or only look it. Two records can
+match merely because they share a trend or seasons, because both change slowly, or because you tried
+many lags. So it removes the trend and seasons, and compares your records with *surrogates*: random
+look-alikes that keep the properties you choose, and scramble everything else.
 
-Add it to your project with `stet add PATH/TO/THIS/FOLDER lab/surrogates`, and then:
+Add it to your project with `stet add PATH/TO/THIS/FOLDER lab/surrogates`. This goes from raw
+monthly records to a p-value for each pair:
+
+```stet
+import lab/surrogates { Lags, Series }
+import random
+
+fn report(rain: List<F64>, river: List<F64>, prices: List<F64>) {
+  series = Series.new([rain, river, prices]).without(:trend_and_seasons(12))
+  pairs = [(0, 1), (0, 2)]
+  lags = Lags { lowest: -6, highest: 6 }
+  var rng = random.new(2027)
+  findings = surrogates.test_pairs(series, pairs, lags, :rhythms, 999, edit rng)
+
+  for warning in findings.warnings { Console.print("warning: {warning}") }
+  for at, found in findings.relations {
+    Console.print("{pairs[at]}: correlation {found.correlation.to_fixed(2)} at lag {found.lag}")
+    Console.print("  p = {found.p}, or {found.adjusted_p} allowing for both pairs")
+  }
+}
+```
+
+Samples have to be finite and evenly spaced, and any length from 2 up will do. demo/main.stet is a
+whole analysis, which you can build with `stet build demo/main.stet -o tmp/demo`.
+
+## Removing a trend and seasons
+`series.without(pattern)` returns a series with the same links, in which each channel has lost its
+own least-squares fit.
+
+| Pass | To remove |
+|-|-|
+| `:trend` | A straight line |
+| `:seasons(period)` | A level for each season |
+| `:trend_and_seasons(period)` | Those levels and one slope, fitted together |
+
+The period runs from 1 to half the length, and an unfinished last one counts too. A remainder whose
+standard deviation is at most a billionth of the channel's becomes exactly 0. Any other period, or a
+remainder that would overflow, fails with a `BadRemoval`.
+
+## Testing pairs
+`test_pairs(series, pairs, lags, keep, count, edit rng)` scrambles the whole series `count` times,
+and keeps only the scores in memory. "What to keep", below, has the choices.
+- **The correlation at lag k** pairs the first channel at t with the second at t + k, so at a
+  positive lag the second follows. Each is centered on its whole mean and divided by its whole
+  standard deviation. The products are added without wrapping, and divided by the full length. A
+  constant channel gives 0.
+- **A pair's score** is its largest absolute correlation over the lags. Each surrogate's own two
+  channels are scored in the same way. Figures within 1e-9 of a score tie with it.
+
+| In `findings` | Field | What it is |
+|-|-|-|
+| `relations`, for each pair | `lag`, `correlation` | Where the score is, and the signed correlation there. Of lags that tie, it's the nearest to 0, and then the positive one |
+| | `p` | (1 + the surrogates that beat or tie the score) / (1 + count) |
+| | `adjusted_p` | The same, allowing for all of the pairs by Holm's rule. A repeated or swapped pair counts as another |
+| | `surrogate_scores` | Every surrogate's score, in order |
+| `qualities`, for each channel | `worst_mismatch` | The worst of its surrogates' mismatches (see "Reading the result") |
+| | `iterations` | When iterating, the `highest_likeness`, and how many surrogates ran `out_of_steps` |
+| `warnings` | | The series' warnings |
+
+A `BadTest` says which of these it was: no pairs, a channel that doesn't exist, a channel paired
+with itself or with one that's linked to it, a count below 1, a lowest lag above the highest, or a
+lag beyond half the length. Those are refused before any random number is drawn, and so is a choice
+of what to keep that's outside its limits, with a `BadKeep`.
+
+### Limits
+- **Only straight trends and fixed seasons are removed.** A curve, a step, or seasons that grow or
+  move stay in, and can still make unrelated records look related.
+- **Many pairs need a larger count.** With m pairs, no adjusted p is below m / (1 + count), unless
+  that's over 1. So reaching 0.05 takes a count of at least 20 m - 1, which is 899 for 45 pairs.
+- **A wide range of lags weakens a test by circular shifts.** A small shift only moves a real
+  relation to another lag, where the surrogate finds it again. Of 1,000 strongly related pairs of
+  240 samples, six apart, `:sequence(0)` gave all p <= 0.01 at lag 6 alone, but only 53% at lags -12
+  to 12. `:rhythms` found them all either way.
+- **With few periods, removing seasons makes p too low.** The surrogates aren't fitted as the data
+  was. Of 2,000 unrelated monthly pairs without their trend and seasons, tested with `:rhythms` at
+  lags -6 to 6, 6% reached p <= 0.05 with 20 years of samples, 7.5% with five, and 10% with two.
+  Keeping `:seasons(12)` in place of the rhythms gave 9% even with 20 years.
+
+On one core, 999 surrogates of a pair of 1,000 samples take about 0.1 s with `:rhythms`. With a
+million samples, each takes from 0.2 to 0.5 s, depending on the lags.
+
+## Making surrogates
+`make` gives you the surrogates themselves, for a test of your own:
 
 ```stet
 import lab/surrogates { Series }
@@ -30,9 +113,7 @@ fn main() {
 }
 ```
 
-`Series.of(values)` makes a series of one channel. Samples have to be finite and evenly spaced, and
-any length from 2 up will do. demo/main.stet is a whole significance test, which you can build with
-`stet build demo/main.stet -o tmp/demo`.
+`Series.of(values)` makes a series of one channel.
 
 ## What to keep
 | Pass | It keeps | By | Each channel's `change` |
@@ -44,15 +125,17 @@ any length from 2 up will do. demo/main.stet is a whole significance test, which
 | `:values_and_rhythms(max_steps)` | The values exactly, and the rhythms nearly | Scrambling phases, then restoring values and rhythms in turn (IAAFT) | `:iterated(steps)` |
 
 Samples outside the boundaries, or in an unfinished last period, stay in place. An iteration's
-`steps.ending` is `:settled` or `:out_of_steps`, `steps.mismatches` has the mismatch after each step,
-and `steps.likeness` says how like the original the result is. A series that can't be used fails
-with a `BadSeries`, and a request that can't be met with a `BadKeep`.
+`steps.ending` is `:settled` or `:out_of_steps`, `steps.mismatches` has the mismatch after each
+step, and `steps.likeness` says how like the original the result is. A series that can't be used
+fails with a `BadSeries`, and a request that can't be met with a `BadKeep`.
 
-**For a p-value, use `:sequence(0)`.** Every shift is then equally likely, including `:shifted(0)`,
-which is the original. Count a surrogate that ties with the original as doing as well, as the demo
-does. A larger `min_shift` leaves out the shifts that would do about as well, which makes p too low,
-and in a short record even 1 does harm. Of 10,000 unrelated pairs of the demo's signals, with 99
-surrogates each, these reached p <= 0.01:
+**For a p-value from shifts, use `:sequence(0)`.** Every shift is then equally likely, including
+`:shifted(0)`, which is the original. `test_pairs` shifts both channels, so a larger `min_shift`
+makes them move together more often, which hides a real relation. In a test of your own, count a
+surrogate that ties with the original as doing as well. If you shift just one signal, a larger
+`min_shift` leaves out the shifts that would do about as well, which makes p too low, and in a short
+record even 1 does harm. Of 10,000 unrelated pairs tested in that way at lag 0, with 99 surrogates
+each, these reached p <= 0.01. Each signal keeps 0.95 of its last value, and adds noise.
 
 | Samples | `:sequence(0)` | `:sequence(1)` | `:sequence(30)` | `:sequence(90)` |
 |-|-|-|-|-|
@@ -111,6 +194,26 @@ Proved of `Series.new` and `Series.of`, for every call that doesn't panic:
   least two, and its links name only channels that exist, once each.
 - Two channels are linked just when one link names both.
 
+Proved of `without`, for every call that doesn't panic:
+- The links and the length stay as they were, and each channel's remainder comes from that channel
+  alone. That it's what least squares leaves, and that a tiny one becomes 0, is only tested.
+- A period is refused just when it's below 1 or over half the length. Overflow is checked on every
+  call.
+
+Proved of `test_pairs`, for every call that doesn't panic:
+- A request is refused if it's one of those listed above, and the random numbers are then untouched.
+  Any other is accepted, unless `:rhythms` overflows. That a refusal has the right name is only
+  tested.
+- You never get a p for channels that are linked.
+- When a test and `make` both succeed with the same series, choice, count and random numbers, the
+  scores are those of just that batch's surrogates, in order, and the random numbers end in the same
+  state. That they overflow alike is only tested.
+- The data and each surrogate are scored by the same function of the pair's own two channels. That
+  it finds the correlations and the best lag is only tested.
+- p is (1 + the scores that beat or tie the data's) / (1 + count). It's never 0, and the adjusted p
+  lies between it and 1. That the adjustment is Holm's is only tested.
+- The warnings follow the same rule as `make`'s.
+
 Proved of `make`, for every call that doesn't panic:
 - Except with `:rhythms`, each channel is an exact rearrangement of the original, and the call is
   refused only if the request is outside the limits in NOTES.md.
@@ -136,14 +239,18 @@ Proved of `make`, for every call that doesn't panic:
 Only tested, mostly against slow textbook definitions:
 - The Fourier transform, that `:rhythms` keeps the rhythms, and the formulas for the mismatch, the
   likeness, a jump, a bend and a drift.
+- A test's worst mismatches, highest likenesses and counts of endings, and that its memory doesn't
+  grow with the count (test/memory.stet).
+- That unrelated records seldom look related without their trend and seasons
+  (test/false_alarms.stet). The figures under "Limits" were measured once.
 - That an iteration's steps are IAAFT's, alone or linked, with the values put back by rank.
 - That random choices are even, that channels which aren't linked get their own, and that a seed
   repeats, and gives what it did before `:sequence(0)` and `:drift` were added. The compiler does
-  check that `make` reads no clock and no other random numbers.
+  check that `make` and `test_pairs` read no clock and no other random numbers.
 - That a plain shuffle, scrambled phases and an iteration favor no place, even among many ties.
 - How well an iteration scrambles, on a few kinds of series. test/likeness.stet checks the table
   above. Nothing limits the likeness: it's measured on every iteration, for you to read.
 
-Inside the package, it's proved that a call builds its Fourier tables at most once, and that
+Inside the package, it's proved that `make` builds its Fourier tables at most once, and that
 `Rhythms.of` is only given channels of their length. Indexes in the numeric code are checked at run
 time.
