@@ -1,7 +1,9 @@
 # Notes
 
 ## Open questions about the spec
-None.
+- Where should a test leave my random numbers if it stops before a surrogate that would overflow?
+  `make` is refused there, so rule 10 has no batch to go by. For now the test draws the whole count's
+  numbers, as every test that succeeds does.
 
 ## Rules that must always hold
 1. A surrogate that keeps my values is an exact rearrangement of them: none is lost, repeated or
@@ -18,11 +20,14 @@ None.
 9. A request that worked in an earlier version gives me the same surrogates from the same random
    numbers, and keeps each warning that it had.
 10. A test uses just the surrogates that I'd get by asking for them with the same series, choice,
-    count and random numbers, and leaves those numbers in the same state.
+    count and random numbers, and leaves those numbers in the same state, even if it stops early.
 11. My p counts just the surrogates that did as well as my data, scored in the same way. It's never
     0, and the adjusted p lies between it and 1.
 12. I never get a p for channels that are linked. Removing a trend or seasons keeps my links.
 13. A test's memory doesn't grow with the count, beyond the scores.
+14. A pair stops at just the surrogate that gives it enough, or at the count, and its p counts just
+    those that it used.
+15. A pair's scores and its unadjusted p don't depend on which other pairs I list.
 
 ## Other rules
 - A request is refused if it leaves nothing to scramble. `min_shift` runs from 0 to half the length
@@ -54,10 +59,13 @@ None.
   removal is refused, and names the first such channel.
 - Half of an odd length is rounded down, for a lag as for a period.
 - A test with several faults is refused for the first that's found: in its pairs, one by one, and then
-  in its count, its lags and what to keep.
+  in its count, its enough, its lags and what to keep.
 - A test can fail with `:values_too_large` after drawing random numbers, as `make` does, even if the
-  channel that overflows is in no pair. Every other refusal comes before any is drawn.
+  channel that overflows is in no pair, but only in a surrogate that some pair used. Every other
+  refusal comes before any is drawn.
 - Surrogates are compared with a pair's score. If lags tie, the reported correlation can be up to 1e-9
   weaker than that score. Rounding can take either a trace past 1.
-- Each p and adjusted p is a fraction of 1 + count that's rounded once, so an adjusted p of three
-  times 0.05 passes `p <= 0.15`.
+- Each p and adjusted p is a fraction that's rounded once, so an adjusted p of three times 0.05
+  passes `p <= 0.15`.
+- A channel's figures in a test cover every surrogate that any pair used, even after that channel's
+  own pairs have stopped.
