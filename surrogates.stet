@@ -165,7 +165,7 @@ pub fn test_pairs(
   }
 
   Findings {
-    relations: relations(peaks(series.channels, pairs, lags), scores, count),
+    relations: relations(peaks(series.channels, pairs, lags), scores),
     qualities,
     warnings: bad_joins(series),
   }

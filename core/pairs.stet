@@ -1,7 +1,7 @@
 // What a test of pairs of channels may ask for, and what it finds.
 
 import ./lags { Lags, Peak }
-import ./p_values { adjusted_ranks, p_value, rank_among }
+import ./p_values { adjusted_p_values, rank_among }
 import ./series { Series }
 
 pub data Relation {
@@ -60,8 +60,8 @@ pub fn check_test(series: Series, pairs: [(Int, Int)], lags: Lags, count: Int) f
 }
 
 // Each pair has a peak in the data, and a list of its surrogates' scores.
-pub fn relations(observed: [Peak], take scores: List<List<F64>>, count: Size) -> List<Relation> {
-  proved require scores.size == observed.size and every list in scores { list.size == count }
+pub fn relations(observed: [Peak], take scores: List<List<F64>>) -> List<Relation> {
+  proved require scores.size == observed.size
 
   claim result.size == observed.size and every at, found in result {
     identical(found.surrogate_scores, (old scores)[at]) and reports(found, observed[at])
@@ -70,16 +70,15 @@ pub fn relations(observed: [Peak], take scores: List<List<F64>>, count: Size) ->
   claim every found in result { 0.0 < found.p <= found.adjusted_p <= 1.0 }
 
   ranks = List.filled_by(observed.size, at => rank_among(observed[at].score, scores[at]))
-  adjusted = adjusted_ranks(ranks, count)
+  adjusted = adjusted_p_values(ranks)
 
   var found = List<Relation>()
   for at, surrogate_scores in take scores {
-    proof p_values.p_values_are_in_order(ranks[at], adjusted[at], count)
     found.push(Relation {
       lag: observed[at].lag,
       correlation: observed[at].correlation,
-      p: p_value(ranks[at], count),
-      adjusted_p: p_value(adjusted[at], count),
+      p: ranks[at].p(),
+      adjusted_p: adjusted[at],
       surrogate_scores,
     })
   }
