@@ -225,6 +225,11 @@ fn make_one(series: Series, groups: [Group], keep: Keep, edit rng: Rng) -> Surro
   surrogate
 }
 
+// Leaves the random numbers where a successful `make_one` would.
+fn skip_one(groups: [Group], keep: Keep, edit rng: Rng) {
+  for linked in groups { linked.skip(keep, edit rng) }
+}
+
 fn channel_of(part: Scrambled, member: Size) -> Channel {
   Channel { values: part.channels[member], mismatch: part.mismatch, change: part.change }
 }

@@ -62,6 +62,16 @@ pub fn Group.scrambled(self, keep: Keep, edit rng: Rng) -> Scrambled {
   }
 }
 
+// Draws just the random numbers that `scrambled` would, and does none of its other work.
+pub fn Group.skip(self, keep: Keep, edit rng: Rng) {
+  match keep {
+    :sequence(min_shift) => _ = shifts.random_shift(@length, min_shift, edit rng)
+    :cycles(boundaries) => _ = cycles.random_order(boundaries.size - 1, edit rng)
+    :seasons(period) => _ = cycles.random_order(@length / period, edit rng)
+    :rhythms | :values_and_rhythms(_) => _ = @rhythms.random_phase_shifts(edit rng)
+  }
+}
+
 fn Group.shifted(self, shift: Int) -> Scrambled {
   @measured(@channels.map(values => shifts.shifted(values, shift)), :shifted(shift))
 }
