@@ -15,6 +15,7 @@ import ./core/patterns
 import ./core/quality
 import ./core/real_fourier { RealFourier }
 import ./core/series as checked
+import ./core/tally as tallying { Tally, add_scores }
 
 pub type Series = checked.Series
 pub type Place = checked.Place
@@ -52,7 +53,8 @@ pub data Channel {
 pub data Findings {
   // There's one for each pair, in the same order.
   relations: List<Relation>,
-  // There's one for each channel of the series, whether or not it's in a pair.
+  // There's one for each channel of the series, whether or not it's in a pair. Each covers the
+  // surrogates that some pair used.
   qualities: List<Quality>,
   warnings: List<BadJoin>,
 }
@@ -106,7 +108,8 @@ pub fn make(series: Series, keep: Keep, count: Size, edit rng: Rng) -> Batch fai
 }
 
 // Tests whether each pair of channels is related, at any of the lags. It uses the surrogates that
-// `make` would give, and each gets to pick its own best lag, as the data does.
+// `make` would give, and each gets to pick its own best lag, as the data does. A pair stops early
+// if `enough` of them beat or tie its score, and its p is then only rough.
 pub fn test_pairs(
   series: Series,
   pairs: [(Int, Int)],
@@ -114,8 +117,10 @@ pub fn test_pairs(
   keep: Keep,
   count: Int,
   edit rng: Rng,
+  enough: Int? = none,
 ) -> Findings fails BadTest | BadKeep uses nothing {
-  spec is_allowed = can_test(series, pairs, lags, count) and keep.fits(series.length)
+  spec is_allowed =
+    can_test(series, pairs, lags, count, enough else count) and keep.fits(series.length)
 
   claim if is_allowed {
     succeeds or (keep is :rhythms and fails BadKeep.values_too_large)
@@ -143,32 +148,31 @@ pub fn test_pairs(
   claim if succeeds { result.compares_with_data(series, pairs, lags) }
   claim if succeeds { are_warnings_for(result.warnings, series.channels) }
 
-  check_test(series, pairs, lags, count)
+  // No pair can have `count` surrogates do as well before it has used them all.
+  stop_at = enough else count
+  check_test(series, pairs, lags, count, stop_at)
   keep.check(series.length)
   groups = groups_of(series)
+  observed = peaks(series.channels, pairs, lags)
 
   // Each surrogate is dropped once it's scored, so only the scores grow with the count.
-  var scores = List.filled(pairs.size, List<F64>())
+  var tallies = List.filled_by(pairs.size, at => Tally.new(pairs[at], observed[at], stop_at))
   var qualities = List.filled(series.channels.size, Quality {})
-  for made in 0..count {
-    invariant scores.size == pairs.size and every list in scores { list.size == made }
-    invariant identical(rng, rng_after(series, keep, old rng, made))
-    invariant every at, list in scores {
-      are_scores_of(list, pairs[at], lags, series, keep, old rng)
-    }
-
+  var made = 0
+  while made < count and not tallies.all(tally => tally.has_enough()) {
     surrogate = make_one(series, groups, keep, edit rng)
-    for at, peak in peaks(surrogate.values(), pairs, lags) { scores[at].push(peak.score) }
+    add_scores(edit tallies, surrogate.values(), lags)
     for at, channel in surrogate.channels {
       qualities[at] = quality.including(qualities[at], channel.mismatch, channel.change)
     }
+
+    made += 1
   }
 
-  Findings {
-    relations: relations(peaks(series.channels, pairs, lags), scores),
-    qualities,
-    warnings: bad_joins(series),
-  }
+  // What the caller draws next mustn't depend on when her pairs stopped.
+  for _ in made..count { skip_one(groups, keep, edit rng) }
+
+  Findings { relations: relations(tallies), qualities, warnings: bad_joins(series) }
 }
 
 fn groups_of(series: Series) -> List<Group> {

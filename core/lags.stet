@@ -25,14 +25,17 @@ pub fn peaks(channels: [List<F64>], pairs: [(Int, Int)], lags: Lags) -> List<Pea
   claim every at, pair in pairs { identical(result[at], peak_of(channels, pair, lags)) }
 
   standard = channels.map(values => standardized(values))
-  pairs.map(((first, second)) => {
-    peak(correlations(standard[first], standard[second], lags), lags.lowest)
-  })
+  pairs.map(pair => standard_peak(standard, pair, lags))
+}
+
+// Returns one pair's peak, from channels that are already standardized.
+pub fn standard_peak(standard: [List<F64>], pair: (Int, Int), lags: Lags) -> Peak {
+  peak(correlations(standard[pair.0], standard[pair.1], lags), lags.lowest)
 }
 
 pub fn beats_or_ties(figure: F64, score: F64) -> Bool { figure >= score - tie_margin }
 
-fn standardized(values: [F64]) -> List<F64> { Scale.of(values).standardized(values) }
+pub fn standardized(values: [F64]) -> List<F64> { Scale.of(values).standardized(values) }
 
 // The correlations run upward from the lowest lag. Of the lags that tie, this picks the nearest to
 // 0, and then the positive one.

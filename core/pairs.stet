@@ -3,16 +3,17 @@
 import ./lags { Lags, Peak }
 import ./p_values { adjusted_p_values, rank_among }
 import ./series { Series }
+import ./tally { Tally }
 
 pub data Relation {
   // Where the correlation is strongest. At a positive lag, the second channel follows the first.
   lag: Int,
   correlation: F64,
-  // The share of the surrogates that beat or tie the pair's score. The data counts as one of them.
+  // The share of the pair's surrogates that beat or tie its score. The data counts as one of them.
   p: F64,
   // The same, allowing for how many pairs were tested.
   adjusted_p: F64,
-  // Each surrogate's largest absolute correlation at any of the lags.
+  // The largest absolute correlation at any of the lags, for each surrogate that the pair used.
   surrogate_scores: List<F64>,
 }
 
@@ -23,6 +24,7 @@ pub type BadTest =
   | paired_with_itself(Int)
   | linked_pair(Int, Int)
   | count_below_one
+  | enough_below_one
   | lags_out_of_order
   | lag_out_of_range
 
@@ -35,14 +37,16 @@ pub BadTest is Shown {
       :linked_pair(first, second) =>
         "channels {first} and {second} are linked, so their surrogates would keep their timing"
       :count_below_one => "a test needs at least one surrogate"
+      :enough_below_one => "enough has to be at least one surrogate that does as well as the data"
       :lags_out_of_order => "the lowest lag is above the highest"
       :lag_out_of_range => "a lag can't be more than half the series' length, either way"
     }
   }
 }
 
-pub fn check_test(series: Series, pairs: [(Int, Int)], lags: Lags, count: Int) fails BadTest {
-  claim succeeds == can_test(series, pairs, lags, count)
+pub fn check_test(series: Series, pairs: [(Int, Int)], lags: Lags, count: Int, enough: Int)
+    fails BadTest {
+  claim succeeds == can_test(series, pairs, lags, count, enough)
 
   if pairs.is_empty() { fail :no_pairs }
   for (first, second) in pairs {
@@ -53,33 +57,31 @@ pub fn check_test(series: Series, pairs: [(Int, Int)], lags: Lags, count: Int) f
   }
 
   if count < 1 { fail :count_below_one }
+  if enough < 1 { fail :enough_below_one }
   if lags.lowest > lags.highest { fail :lags_out_of_order }
 
   half = series.length / 2
   if lags.lowest < -half or lags.highest > half { fail :lag_out_of_range }
 }
 
-// Each pair has a peak in the data, and a list of its surrogates' scores.
-pub fn relations(observed: [Peak], take scores: List<List<F64>>) -> List<Relation> {
-  proved require scores.size == observed.size
-
-  claim result.size == observed.size and every at, found in result {
-    identical(found.surrogate_scores, (old scores)[at]) and reports(found, observed[at])
+pub fn relations(take tallies: List<Tally>) -> List<Relation> {
+  claim result.size == (old tallies).size and every at, tally in old tallies {
+    identical(result[at].surrogate_scores, tally.scores) and reports(result[at], tally.observed)
   }
 
   claim every found in result { 0.0 < found.p <= found.adjusted_p <= 1.0 }
 
-  ranks = List.filled_by(observed.size, at => rank_among(observed[at].score, scores[at]))
+  ranks = tallies.map(tally => rank_among(tally.observed.score, tally.scores))
   adjusted = adjusted_p_values(ranks)
 
   var found = List<Relation>()
-  for at, surrogate_scores in take scores {
+  for at, tally in take tallies {
     found.push(Relation {
-      lag: observed[at].lag,
-      correlation: observed[at].correlation,
+      lag: tally.observed.lag,
+      correlation: tally.observed.correlation,
       p: ranks[at].p(),
       adjusted_p: adjusted[at],
-      surrogate_scores,
+      surrogate_scores: tally.scores,
     })
   }
 
@@ -95,9 +97,16 @@ pub spec fn reports(found: Relation, peak: Peak) -> Bool {
     and identical(found.p, F64(1 + as_good) / F64(1 + found.surrogate_scores.size))
 }
 
-pub spec fn can_test(series: Series, pairs: [(Int, Int)], lags: Lags, count: Int) -> Bool {
+pub spec fn can_test(
+  series: Series,
+  pairs: [(Int, Int)],
+  lags: Lags,
+  count: Int,
+  enough: Int,
+) -> Bool {
   pairs.size >= 1
     and count >= 1
+    and enough >= 1
     and -series.length <= 2 * lags.lowest <= 2 * lags.highest <= series.length
     and every (first, second) in pairs {
       0 <= first < series.channels.size

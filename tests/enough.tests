@@ -1,0 +1,100 @@
+// Stopping a pair once enough of its surrogates have done as well as the data.
+
+import random
+import surrogates { Findings, Keep, Lags, Series, make, test_pairs }
+import ./samples { every_keep }
+
+const same_time = Lags { lowest: 0, highest: 0 }
+const nearby = Lags { lowest: -5, highest: 5 }
+
+fn used(findings: Findings) -> List<Int> {
+  findings.relations.map(found => found.surrogate_scores.size)
+}
+
+fn p_values(findings: Findings) -> List<(F64, F64)> {
+  findings.relations.map(found => (found.p, found.adjusted_p))
+}
+
+// The first pair has a constant channel, and the others are copies of the same noise.
+fn test_noise(keep: Keep, enough: Int?, count: Int = 99, lags: Lags = nearby) -> Findings {
+  var rng = random.new(1)
+  noise = List.filled_by(200, _ => rng.normal())
+  series = Series.new([noise, noise, noise, List.filled(200, 0.1)])
+  test_pairs(series, [(0, 3), (0, 1), (1, 2)], lags, keep, count, edit rng, enough)
+}
+
+test "one pair stops, and the others go on" {
+  enough = each(10, 1)
+  findings = test_noise(:rhythms, enough)
+  expect used(findings) == [enough, 99, 99]
+  expect p_values(findings) == [(1.0, 1.0), (0.01, 0.03), (0.01, 0.03)]
+}
+
+test "a pair that always ties loses its later scores, and nothing else changes" {
+  keep = each(every_keep())
+  var expected = test_noise(keep, none)
+  expected.relations[0].surrogate_scores.truncate(50)
+  expect test_noise(keep, 50) == expected
+}
+
+test "an enough of the count or more changes nothing" {
+  keep = each(every_keep())
+  expected = test_noise(keep, none)
+  for enough in [99, 100, Int.max_value()] { expect test_noise(keep, enough) == expected }
+}
+
+test "an enough below 1 is refused, after the count and before the lags" {
+  enough = each(0, -1, Int.min_value())
+  expect test_noise(:rhythms, enough) fails :enough_below_one
+  expect test_noise(:rhythms, enough, count: 0) fails :count_below_one
+  expect test_noise(:rhythms, enough, lags: Lags { lowest: 1, highest: 0 }) fails :enough_below_one
+}
+
+fn short_series() -> Series {
+  tenths: List<F64> = [0.1, 0.2, 0.4, 0.9, 0.3, 0.7, 0.5, 0.8]
+  Series.new([
+    tenths,
+    tenths,
+    [3.0, 1.0, 4.0, 1.0, 5.0, 9.0, 2.0, 6.0],
+    [2.0, 7.0, 1.0, 8.0, 2.0, 8.0, 1.0, 8.0],
+  ])
+}
+
+// Also expects each pair's scores to be the first of those that it gets with no enough.
+fn test_short(pairs: [(Int, Int)], enough: Int) -> Findings {
+  var stopping = random.new(2), going_on = random.new(2)
+  findings = test_pairs(short_series(), pairs, same_time, :sequence(0), 19, edit stopping, enough)
+  whole = test_pairs(short_series(), pairs, same_time, :sequence(0), 19, edit going_on)
+  for at, size in used(findings) {
+    expect findings.relations[at].surrogate_scores == whole.relations[at].surrogate_scores[..size]
+  }
+
+  findings
+}
+
+test "a pair stops at the surrogate that gives it enough, even by a tie" {
+  findings = test_short([(0, 1), (0, 2), (0, 3)], 3)
+  expect used(findings) == [19, 8, 7]
+  expect p_values(findings) == [(0.15, 0.45), (4.0 / 9.0, 8.0 / 9.0), (0.5, 8.0 / 9.0)]
+}
+
+test "with a larger enough, it stops later" {
+  findings = test_short([(0, 1), (0, 2), (0, 3)], 5)
+  expect used(findings) == [19, 18, 12]
+  expect p_values(findings) == [(0.15, 0.45), (6.0 / 19.0, 12.0 / 19.0), (6.0 / 13.0, 12.0 / 19.0)]
+}
+
+test "listing other pairs changes only a pair's adjusted p" {
+  findings = test_short([(0, 3), (0, 1)], 3)
+  expect used(findings) == [7, 19]
+  expect p_values(findings) == [(0.5, 0.5), (0.15, 0.3)]
+}
+
+test "when every pair stops, the random numbers still end where a whole batch leaves them" {
+  var testing = random.new(2), making = random.new(2)
+  series = short_series()
+  findings = test_pairs(series, [(0, 2), (0, 3)], same_time, :sequence(0), 19, edit testing, 3)
+  _ = make(series, :sequence(0), 19, edit making)
+  expect used(findings) == [8, 7]
+  expect testing.next() == making.next()
+}
