@@ -17,15 +17,25 @@ fn quality_by_hand(made: [Channel], keep: Keep) -> Quality {
   Quality { worst_mismatch, iterations: Iterations { highest_likeness, out_of_steps } }
 }
 
-fn expect_as_by_hand(series: Series, pairs: [(Int, Int)], lags: Lags, keep: Keep, seed: Int) {
+fn expect_as_by_hand(
+  series: Series,
+  pairs: [(Int, Int)],
+  lags: Lags,
+  keep: Keep,
+  seed: Int,
+  enough: Int? = none,
+) {
   var testing = random.new(seed), making = random.new(seed)
-  findings = test_pairs(series, pairs, lags, keep, count, edit testing)
+  findings = test_pairs(series, pairs, lags, keep, count, edit testing, enough)
   batch = make(series, keep, count, edit making)
   expect testing.next() == making.next()
   expect findings.warnings == batch.warnings
   expect findings.relations.size == pairs.size
+
+  most_used =
+    findings.relations.map(found => found.surrogate_scores.size).max() else panic("no pairs")
   expect findings.qualities == List.filled_by(series.channels.size, at => {
-    quality_by_hand(batch.surrogates.map(made => made.channels[at]), keep)
+    quality_by_hand(batch.surrogates[..most_used].map(made => made.channels[at]), keep)
   })
 
   all_p = findings.relations.map(found => found.p)
@@ -35,12 +45,13 @@ fn expect_as_by_hand(series: Series, pairs: [(Int, Int)], lags: Lags, keep: Keep
     expect_near([found.correlation], [model.lagged_correlation(first, second, found.lag)])
 
     score = model.score(first, second, lags.lowest, lags.highest)
-    scores = batch.surrogates.map(made => {
+    all_scores = batch.surrogates.map(made => {
       model.score(made.channels[a].values, made.channels[b].values, lags.lowest, lags.highest)
     })
 
+    scores = model.used_scores(all_scores, score, enough)
     expect_near(found.surrogate_scores, scores)
-    expect found.p == F64(1 + scores.count(other => score - other <= 1e-9)) / F64(1 + count)
+    expect found.p == F64(1 + scores.count(other => score - other <= 1e-9)) / F64(1 + scores.size)
     expect_near([found.adjusted_p], [model.adjusted_p(found.p, all_p)])
   }
 }
@@ -49,6 +60,12 @@ test "a test of one pair scrambles the whole series, as a batch does" (seed: Int
   // The ramp is in no pair, and brings a warning.
   series = Series.new([ramp(30), wandering(30, 1), skewed(30, 2)], linked: [[0, 2]])
   expect_as_by_hand(series, [(2, 1)], Lags { lowest: -2, highest: 4 }, each(every_keep()), seed)
+}
+
+test "a test that stops early uses the start of a batch, and draws all of it" (seed: Int) {
+  series = Series.new([ramp(30), wandering(30, 1), skewed(30, 2)], linked: [[0, 2]])
+  lags = Lags { lowest: -2, highest: 4 }
+  expect_as_by_hand(series, [(2, 1)], lags, each(every_keep()), seed, enough: 2)
 }
 
 test "only the iterations that ran out of steps are counted" {
@@ -82,7 +99,9 @@ test "so does a test of many pairs that are full of ties" (rows: Rows, seed: Int
     :rhythms,
     :values_and_rhythms(2),
   ] {
-    expect_as_by_hand(series, [(0, 1), (2, 3), (1, 2), (1, 0), (0, 1)], lags, keep, seed)
+    pairs = [(0, 1), (2, 3), (1, 2), (1, 0), (0, 1)]
+    expect_as_by_hand(series, pairs, lags, keep, seed)
+    expect_as_by_hand(series, pairs, lags, keep, seed, enough: rng.between(1, count + 1))
   }
 }
 
@@ -94,4 +113,42 @@ test "a test overflows where a batch does, even in a channel that's in no pair" 
   expect test_pairs(series, [(0, 1)], lags, :rhythms, count, edit testing) fails :values_too_large
   expect make(series, :rhythms, count, edit making) fails :values_too_large
   expect testing.next() == making.next()
+}
+
+// The pair (1, 2) always ties, so it uses just as many surrogates as are enough.
+fn with_square_wave(height: F64) -> Series {
+  wave = wandering(30, 3).map(x => height.copysign(x))
+  Series.new([wave, wandering(30, 1), List.filled(30, 0.1)])
+}
+
+test "only an overflow in a surrogate that's used refuses a test" {
+  series = with_square_wave(0.4 * F64.max_value())
+  lags = Lags { lowest: 0, highest: 0 }
+  pairs = [(1, 2)]
+  var making = random.new(1), safe = 0
+  while safe < 99 {
+    _ = make(series, :rhythms, 1, edit making) catch :values_too_large { break }
+    safe += 1
+  }
+
+  expect 1 <= safe < 99
+
+  var refused = random.new(1)
+  expect test_pairs(
+    series,
+    pairs,
+    lags,
+    :rhythms,
+    99,
+    edit refused,
+    safe + 1,
+  ) fails :values_too_large
+  expect refused.next() == making.next()
+
+  // A test that stops in time draws as much as if nothing could overflow.
+  var testing = random.new(1), whole = random.new(1)
+  findings = test_pairs(series, pairs, lags, :rhythms, 99, edit testing, safe)
+  _ = make(with_square_wave(1.0), :rhythms, 99, edit whole)
+  expect findings.relations[0].surrogate_scores.size == safe
+  expect testing.next() == whole.next()
 }

@@ -2,7 +2,7 @@
 
 import random
 import surrogates { Findings, Keep, Lags, Series, make, test_pairs }
-import ./samples { every_keep }
+import ./samples { every_keep, wandering }
 
 const same_time = Lags { lowest: 0, highest: 0 }
 const nearby = Lags { lowest: -5, highest: 5 }
@@ -97,4 +97,21 @@ test "when every pair stops, the random numbers still end where a whole batch le
   _ = make(series, :sequence(0), 19, edit making)
   expect used(findings) == [8, 7]
   expect testing.next() == making.next()
+}
+
+// Each channel has less of the first than the one before, so p-values fall on both sides of 0.05.
+fn test_echoes(count: Int, enough: Int?, seed: Int) -> Findings {
+  var rng = random.new(seed)
+  signal = wandering(16, 1)
+  series = Series.new(List.filled_by(4, at => signal.map(x => x + 0.7 * F64(at) * rng.normal())))
+  test_pairs(series, [(0, 1), (0, 2), (0, 3)], same_time, :seasons(1), count, edit rng, enough)
+}
+
+fn verdicts(findings: Findings) -> List<(Bool, Bool)> {
+  findings.relations.map(found => (found.p <= 0.05, found.adjusted_p <= 0.05))
+}
+
+test "an enough of (1 + count) / 20 never changes which pairs reach 0.05" (seed: Int) {
+  (count, enough) = each((19, 1), (59, 3), (70, 4))
+  expect verdicts(test_echoes(count, enough, seed)) == verdicts(test_echoes(count, none, seed))
 }

@@ -213,6 +213,15 @@ pub fn best_lag(first: [F64], second: [F64], lowest: Int, highest: Int) -> Int {
   panic("no lag ties with the score")
 }
 
+// The shortest start of the scores in which enough beat or tie the data's, or else all of them.
+pub fn used_scores(scores: [F64], observed: F64, enough: Int?) -> List<F64> {
+  for size in 1..=scores.size {
+    if enough == scores[..size].count(other => observed - other <= 1e-9) { return scores[..size] }
+  }
+
+  scores
+}
+
 // Holm's rule with no sorting. Each p that's no larger is multiplied by how many are no smaller.
 pub fn adjusted_p(p: F64, all: [F64]) -> F64 {
   var largest = 0.0
