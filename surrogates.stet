@@ -15,7 +15,7 @@ import ./core/patterns
 import ./core/quality
 import ./core/real_fourier { RealFourier }
 import ./core/series as checked
-import ./core/tally as tallying { Tally, add_scores }
+import ./core/tally as tallying { Tally, add_scores, stop_in_time }
 
 pub type Series = checked.Series
 pub type Place = checked.Place
@@ -140,9 +140,23 @@ pub fn test_pairs(
     identical(rng, rng_after(series, keep, old rng, count))
       and result.relations.size == pairs.size
       and every at, found in result.relations {
-        found.surrogate_scores.size == count
-          and are_scores_of(found.surrogate_scores, pairs[at], lags, series, keep, old rng)
+        are_scores_of(found.surrogate_scores, pairs[at], lags, series, keep, old rng)
       }
+  }
+
+  claim if succeeds and enough is none {
+    every found in result.relations { found.surrogate_scores.size == count }
+  }
+
+  claim if succeeds and enough is some(number) {
+    every at, found in result.relations {
+      stop_in_time(found.surrogate_scores, peak_of(series.channels, pairs[at], lags), count, number)
+    }
+  }
+
+  // No surrogate is made after the last pair has stopped.
+  claim if succeeds {
+    any found in result.relations { found.surrogate_scores.size == make_one.calls.size }
   }
 
   claim if succeeds { result.compares_with_data(series, pairs, lags) }
@@ -160,6 +174,25 @@ pub fn test_pairs(
   var qualities = List.filled(series.channels.size, Quality {})
   var made = 0
   while made < count and not tallies.all(tally => tally.has_enough()) {
+    invariant 0 <= made <= count and make_one.calls.size == made
+    invariant identical(rng, rng_after(series, keep, old rng, made))
+    invariant tallies.size == pairs.size and every at, tally in tallies {
+      tally.pair == pairs[at]
+        and identical(tally.observed, observed[at])
+        and tally.enough == stop_at
+    }
+
+    invariant any tally in tallies { tally.scores.size == made }
+    invariant every tally in tallies {
+      tally.scores.size == made or (tally.scores.size < made and tally.has_enough())
+    }
+
+    invariant every at, tally in tallies {
+      are_scores_of(tally.scores, pairs[at], lags, series, keep, old rng)
+    }
+
+    decreases count - made
+
     surrogate = make_one(series, groups, keep, edit rng)
     add_scores(edit tallies, surrogate.values(), lags)
     for at, channel in surrogate.channels {
@@ -170,7 +203,11 @@ pub fn test_pairs(
   }
 
   // What the caller draws next mustn't depend on when her pairs stopped.
-  for _ in made..count { skip_one(groups, keep, edit rng) }
+  for drawn in made..count {
+    invariant identical(rng, rng_after(series, keep, old rng, drawn))
+
+    skip_one(groups, keep, edit rng)
+  }
 
   Findings { relations: relations(tallies), qualities, warnings: bad_joins(series) }
 }
@@ -202,10 +239,14 @@ fn make_one(series: Series, groups: [Group], keep: Keep, edit rng: Rng) -> Surro
   claim if succeeds { result.stands_in_for(series, keep) }
   claim if succeeds { result.is_measured_against(series) }
   claim if succeeds { result.keeps_links(series, keep) }
+  claim if succeeds {
+    identical(rng, rng_after_groups(groups, keep, old rng, groups.size))
+  }
 
   var parts = List<Scrambled>()
   for at, linked in groups {
     invariant parts.size == at
+    invariant identical(rng, rng_after_groups(groups, keep, old rng, at))
     invariant every done, part in parts {
       share_phase_shifts(keep, groups[done].channels, part.channels)
     }
@@ -231,7 +272,13 @@ fn make_one(series: Series, groups: [Group], keep: Keep, edit rng: Rng) -> Surro
 
 // Leaves the random numbers where a successful `make_one` would.
 fn skip_one(groups: [Group], keep: Keep, edit rng: Rng) {
-  for linked in groups { linked.skip(keep, edit rng) }
+  claim identical(rng, rng_after_groups(groups, keep, old rng, groups.size))
+
+  for at, linked in groups {
+    invariant identical(rng, rng_after_groups(groups, keep, old rng, at))
+
+    linked.skip(keep, edit rng)
+  }
 }
 
 fn channel_of(part: Scrambled, member: Size) -> Channel {
@@ -279,31 +326,35 @@ spec fn Surrogate.values_of(self, members: [Int]) -> [List<F64>] {
   members.map(channel => @channels[channel].values)
 }
 
-// Only claims call this. It returns the next surrogate, or one with no channels if that fails, and
-// the random numbers that are left.
-fn draw(series: Series, keep: Keep, before: Rng) -> (Surrogate, Rng) {
+// Only claims call this. It returns the next surrogate, or one with no channels if that fails.
+fn draw(series: Series, keep: Keep, before: Rng) -> Surrogate {
   var rng = before
-  surrogate = {
+  {
     keep.check(series.length)
     make_one(series, groups_of(series), keep, edit rng)
   } catch _ {
     Surrogate { channels: [] }
   }
-
-  (surrogate, rng)
 }
 
-// The random numbers that are left once `count` surrogates have been made.
+// The random numbers that are left once the first `done` groups have drawn for one surrogate.
+spec fn rng_after_groups(groups: [Group], keep: Keep, start: Rng, done: Int) -> Rng {
+  last = groups.get(done - 1) else return start
+  last.rng_after_skip(keep, rng_after_groups(groups, keep, start, done - 1))
+}
+
+// The random numbers that are left once `count` surrogates have been made or skipped.
 pub spec fn rng_after(series: Series, keep: Keep, start: Rng, count: Int) -> Rng {
   if count <= 0 {
     start
   } else {
-    draw(series, keep, rng_after(series, keep, start, count - 1)).1
+    before = rng_after(series, keep, start, count - 1)
+    rng_after_groups(groups_of(series), keep, before, series.groups.size)
   }
 }
 
 pub spec fn nth_surrogate(series: Series, keep: Keep, start: Rng, at: Int) -> Surrogate {
-  draw(series, keep, rng_after(series, keep, start, at)).0
+  draw(series, keep, rng_after(series, keep, start, at))
 }
 
 // Each surrogate in turn has had its own two channels scored, just as the data's are.

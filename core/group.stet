@@ -47,6 +47,7 @@ pub fn Group.scrambled(self, keep: Keep, edit rng: Rng) -> Scrambled {
   proved require keep.fits(@length)
 
   claim succeeds or (keep is :rhythms and fails BadKeep.values_too_large)
+  claim identical(rng, @rng_after_skip(keep, old rng))
   claim if succeeds { result.is_made_from(@channels, keep) }
   claim if succeeds { share_phase_shifts(keep, @channels, result.channels) }
   claim if succeeds {
@@ -130,6 +131,13 @@ fn Group.iterated(self, max_steps: Int, edit rng: Rng) -> Scrambled {
 fn Group.measured(self, take channels: List<List<F64>>, take change: Change) -> Scrambled {
   mismatch = @rhythms.compare(channels).mismatch
   Scrambled { channels, mismatch, change }
+}
+
+// Only claims call this.
+pub fn Group.rng_after_skip(self, keep: Keep, before: Rng) -> Rng {
+  var rng = before
+  @skip(keep, edit rng)
+  rng
 }
 
 pub spec fn Scrambled.is_made_from(self, originals: [List<F64>], keep: Keep) -> Bool {

@@ -31,9 +31,15 @@ pub fn adjusted_p_values(ranks: [Rank]) -> List<F64> {
   var upward = List.filled_by(ranks.size, at => at)
   upward.sort_with((a, b) => has_lower_p(ranks[a], ranks[b]))
 
+  prove every rank in ranks { 0.0 < rank.p() <= 1.0 } by { p_values_are_in_order(rank, 1) }
+
   // Rounding never swaps two fractions, so it can come before taking the largest.
   var adjusted = ranks.map(rank => rank.p()), largest = 0.0
   for done, at in upward {
+    invariant 0.0 <= largest <= 1.0 and adjusted.size == ranks.size
+    invariant every other, rank in ranks { rank.p() <= adjusted[other] <= 1.0 }
+
+    proof p_values_are_in_order(ranks[at], ranks.size - done)
     largest = max(largest, ranks[at].p_times(ranks.size - done))
     adjusted[at] = largest
   }

@@ -3,7 +3,7 @@
 import ./lags { Lags, Peak }
 import ./p_values { adjusted_p_values, rank_among }
 import ./series { Series }
-import ./tally { Tally }
+import ./tally { Tally, count_as_good }
 
 pub data Relation {
   // Where the correlation is strongest. At a positive lag, the second channel follows the first.
@@ -89,9 +89,9 @@ pub fn relations(take tallies: List<Tally>) -> List<Relation> {
 }
 
 // The lag and the correlation are the peak's, and p counts just the scores that beat or tie its
-// score. The margin is written out here, so that a change to the code's constant breaks the proof.
+// score.
 pub spec fn reports(found: Relation, peak: Peak) -> Bool {
-  as_good = found.surrogate_scores.count(score => score >= peak.score - 1e-9)
+  as_good = count_as_good(found.surrogate_scores, peak)
   found.lag == peak.lag
     and identical(found.correlation, peak.correlation)
     and identical(found.p, F64(1 + as_good) / F64(1 + found.surrogate_scores.size))
