@@ -30,7 +30,6 @@ pub fn in_two_lists(
   findings = test_pairs(series, pairs, lags, keep, count, edit rng, enough)
   others = test_pairs(series, other_pairs, lags, keep, count, edit other_rng, enough)
   (found, other) = (findings.relations[at], others.relations[other_at])
-  prove agree_so_far(found.surrogate_scores, other.surrogate_scores)
   prove found.surrogate_scores.size == other.surrogate_scores.size by {
     if enough is some(number) {
       observed = peak_of(series.channels, pairs[at], lags)
@@ -45,13 +44,15 @@ spec fn agree_so_far(a: [F64], b: [F64]) -> Bool {
   every at in 0..min(a.size, b.size) { identical(a[at], b[at]) }
 }
 
-// If one list were shorter, it would have enough, and so the other would have stopped there too.
 proof fn stop_together(a: [F64], b: [F64], observed: Peak, count: Int, enough: Int) {
   require agree_so_far(a, b)
   require stop_in_time(a, observed, count, enough), stop_in_time(b, observed, count, enough)
 
   claim a.size == b.size
 
+  // If one list were shorter, it would have enough, so the other would have stopped there too.
   if a.size < b.size { prove identical(a, b[..a.size]) }
+
+  // The same goes the other way round.
   if b.size < a.size { prove identical(b, a[..b.size]) }
 }

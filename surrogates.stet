@@ -175,20 +175,22 @@ pub fn test_pairs(
   var made = 0
   while made < count and not tallies.all(tally => tally.has_enough()) {
     invariant 0 <= made <= count and make_one.calls.size == made
+
+    // The next surrogate is the one that `make` would give next.
     invariant identical(rng, rng_after(series, keep, old rng, made))
+
+    // Each tally stays with its own pair, and has that pair's scores.
     invariant tallies.size == pairs.size and every at, tally in tallies {
       tally.pair == pairs[at]
         and identical(tally.observed, observed[at])
         and tally.enough == stop_at
+        and are_scores_of(tally.scores, pairs[at], lags, series, keep, old rng)
     }
 
+    // Some pair has used every surrogate so far, and any that hasn't has had enough.
     invariant any tally in tallies { tally.scores.size == made }
     invariant every tally in tallies {
       tally.scores.size == made or (tally.scores.size < made and tally.has_enough())
-    }
-
-    invariant every at, tally in tallies {
-      are_scores_of(tally.scores, pairs[at], lags, series, keep, old rng)
     }
 
     decreases count - made
@@ -274,11 +276,7 @@ fn make_one(series: Series, groups: [Group], keep: Keep, edit rng: Rng) -> Surro
 fn skip_one(groups: [Group], keep: Keep, edit rng: Rng) {
   claim identical(rng, rng_after_groups(groups, keep, old rng, groups.size))
 
-  for at, linked in groups {
-    invariant identical(rng, rng_after_groups(groups, keep, old rng, at))
-
-    linked.skip(keep, edit rng)
-  }
+  for linked in groups { linked.skip(keep, edit rng) }
 }
 
 fn channel_of(part: Scrambled, member: Size) -> Channel {

@@ -37,7 +37,6 @@ pub fn adjusted_p_values(ranks: [Rank]) -> List<F64> {
   var adjusted = ranks.map(rank => rank.p()), largest = 0.0
   for done, at in upward {
     invariant 0.0 <= largest <= 1.0 and adjusted.size == ranks.size
-    invariant every other, rank in ranks { rank.p() <= adjusted[other] <= 1.0 }
 
     proof p_values_are_in_order(ranks[at], ranks.size - done)
     largest = max(largest, ranks[at].p_times(ranks.size - done))
