@@ -56,17 +56,42 @@ and keeps only the scores in memory. "What to keep", below, has the choices.
 | In `findings` | Field | What it is |
 |-|-|-|
 | `relations`, for each pair | `lag`, `correlation` | Where the score is, and the signed correlation there. Of lags that tie, it's the nearest to 0, and then the positive one |
-| | `p` | (1 + the surrogates that beat or tie the score) / (1 + count) |
+| | `p` | (1 + the surrogates that beat or tie the score) / (1 + those that the pair used), which is all of them unless it stopped early |
 | | `adjusted_p` | The same, allowing for all of the pairs by Holm's rule. A repeated or swapped pair counts as another |
-| | `surrogate_scores` | Every surrogate's score, in order |
+| | `surrogate_scores` | The score of each surrogate that the pair used, in order |
 | `qualities`, for each channel | `worst_mismatch` | The worst of its surrogates' mismatches (see "Reading the result") |
 | | `iterations` | When iterating, the `highest_likeness`, and how many surrogates ran `out_of_steps` |
 | `warnings` | | The series' warnings |
 
 A `BadTest` says which of these it was: no pairs, a channel that doesn't exist, a channel paired
-with itself or with one that's linked to it, a count below 1, a lowest lag above the highest, or a
-lag beyond half the length. Those are refused before any random number is drawn, and so is a choice
-of what to keep that's outside its limits, with a `BadKeep`.
+with itself or with one that's linked to it, a count below 1, an enough below 1, a lowest lag above
+the highest, or a lag beyond half the length. Those are refused before any random number is drawn,
+and so is a choice of what to keep that's outside its limits, with a `BadKeep`.
+
+### Stopping early
+A pair that's plainly unrelated shows it within a few surrogates. To stop there, say how many
+surrogates doing as well as your data is `enough`:
+
+```stet
+keep = surrogates.Keep.values_and_rhythms(1000)
+findings = surrogates.test_pairs(series, pairs, lags, keep, 999, edit rng, enough: 50)
+for found in findings.relations {
+  Console.print("p = {found.p}, from {found.surrogate_scores.size} surrogates")
+}
+```
+
+Each pair takes the surrogates in order. It stops at the one that brings those that beat or tie its
+score up to enough, or else at the count, and the other pairs go on. Two unrelated records of 3,653
+days took two minutes with all 999, 6 s with an enough of 50, and 2 s with 10.
+- **A stopped pair's p is only rough,** since it rests on fewer surrogates. Those records got 0.70
+  from 999, 0.76 from 66 and 0.61 from 17. Holm's rule adjusts every pair's p, stopped or not.
+- **An enough of at least (1 + count) / 20 never changes which pairs reach 0.05,** adjusted or not.
+  That's 50 for a count of 999. A smaller one can stop a pair that would have reached it.
+- **`qualities` cover just the surrogates that some pair used,** and only an overflow in one of
+  those refuses the test.
+- **Your random numbers end in the same state as with no enough.** Once every pair has stopped, no
+  more surrogates are made, but their numbers are still drawn. With phases, that takes about 0.1 s
+  for 999 of those pairs, and 20 s with a million samples, so a huge count isn't free.
 
 ### Limits
 - **Only straight trends and fixed seasons are removed.** A curve, a step, or seasons that grow or
@@ -205,13 +230,17 @@ Proved of `test_pairs`, for every call that doesn't panic:
   Any other is accepted, unless `:rhythms` overflows. That a refusal has the right name is only
   tested.
 - You never get a p for channels that are linked.
-- When a test and `make` both succeed with the same series, choice, count and random numbers, the
-  scores are those of just that batch's surrogates, in order, and the random numbers end in the same
-  state. That they overflow alike is only tested.
+- When a test and `make` both succeed with the same series, choice, count and random numbers, a pair's
+  scores are those of that batch's first surrogates, in order, and the random numbers end in the same
+  state. That they overflow alike in the surrogates that are used is only tested.
+- With no enough, each pair uses the whole count. With one, it stops at just the surrogate that gives
+  it enough, or at the count. A test that succeeds makes no surrogate after the last pair has stopped.
+- If two tests differ only in their lists of pairs, and both succeed, a pair that's in both gets the
+  same scores and unadjusted p (proved.stet).
 - The data and each surrogate are scored by the same function of the pair's own two channels. That
   it finds the correlations and the best lag is only tested.
-- p is (1 + the scores that beat or tie the data's) / (1 + count). It's never 0, and the adjusted p
-  lies between it and 1. That the adjustment is Holm's is only tested.
+- p is (1 + the scores that beat or tie the data's) / (1 + all of the pair's scores). It's never 0,
+  and the adjusted p lies between it and 1. That the adjustment is Holm's is only tested.
 - The warnings follow the same rule as `make`'s.
 
 Proved of `make`, for every call that doesn't panic:
@@ -241,8 +270,10 @@ Only tested, mostly against slow textbook definitions:
   likeness, a jump, a bend and a drift.
 - A test's worst mismatches, highest likenesses and counts of endings, and that its memory doesn't
   grow with the count (test/memory.stet).
+- That stopping early saves time (test/early_stop.stet), and that an enough of (1 + count) / 20
+  keeps the pairs that reach 0.05.
 - That unrelated records seldom look related without their trend and seasons
-  (test/false_alarms.stet). The figures under "Limits" were measured once.
+  (test/false_alarms.stet). The figures under "Stopping early" and "Limits" were measured once.
 - That an iteration's steps are IAAFT's, alone or linked, with the values put back by rank.
 - That random choices are even, that channels which aren't linked get their own, and that a seed
   repeats, and gives what it did before `:sequence(0)` and `:drift` were added. The compiler does
