@@ -96,6 +96,12 @@ days took two minutes with all 999, 6 s with an enough of 50, and 2 s with 10.
 ### Limits
 - **Only straight trends and fixed seasons are removed.** A curve, a step, or seasons that grow or
   move stay in, and can still make unrelated records look related.
+- **`:rhythms` makes p too low for skewed records, such as rain.** Of 1,000 unrelated monthly pairs
+  that were mostly zero, 27% reached p <= 0.05 at lags -6 to 6. With `:values_and_rhythms(1000)` or
+  `:sequence(0)`, about 5% did.
+- **A season that varies more than the others stays in,** since only its level is removed. Where
+  three months had ten times the spread, about a quarter of unrelated pairs reached p <= 0.05 with
+  `:rhythms` or `:values_and_rhythms(1000)`. No warning looks for this or for skew.
 - **Many pairs need a larger count.** With m pairs, no adjusted p is below m / (1 + count), unless
   that's over 1. So reaching 0.05 takes a count of at least 20 m - 1, which is 899 for 45 pairs.
 - **A wide range of lags weakens a test by circular shifts.** A small shift only moves a real
@@ -214,48 +220,50 @@ On one core, a step of iteration takes about 0.1 ms for 1,000 samples and 0.2 s 
 three to five times as long if the length has large prime factors.
 
 ## What's proved, and what's tested
-Proved of `Series.new` and `Series.of`, for every call that doesn't panic:
+The proofs show that the package follows the rules below. They don't show that a method suits your
+records, so read "Limits" before you trust a small p. Two gaps apply throughout:
+- The rules hold for every call that doesn't panic. That none panics is only tested.
+- `without` and `:rhythms` check for overflow on every call, and refuse if they find it. That they
+  don't refuse ordinary values in this way is only tested.
+
+Proved of `Series.new` and `Series.of`:
 - A series is accepted just when it has a channel, all have the same number of finite samples and at
   least two, and its links name only channels that exist, once each.
 - Two channels are linked just when one link names both.
 
-Proved of `without`, for every call that doesn't panic:
+Proved of `without`:
 - The links and the length stay as they were, and each channel's remainder comes from that channel
   alone. That it's what least squares leaves, and that a tiny one becomes 0, is only tested.
-- A period is refused just when it's below 1 or over half the length. Overflow is checked on every
-  call.
+- A period is refused just when it's below 1 or over half the length.
 
-Proved of `test_pairs`, for every call that doesn't panic:
-- A request is refused if it's one of those listed above, and the random numbers are then untouched.
-  Any other is accepted, unless `:rhythms` overflows. That a refusal has the right name is only
-  tested.
+Proved of `test_pairs`:
+- A request with a fault listed under "Testing pairs" is refused, and the random numbers are then
+  untouched. The only other refusal is for overflow, with `:rhythms`. That a refusal names the right
+  fault is only tested.
 - You never get a p for channels that are linked.
-- When a test and `make` both succeed with the same series, choice, count and random numbers, a pair's
-  scores are those of that batch's first surrogates, in order, and the random numbers end in the same
-  state. That they overflow alike in the surrogates that are used is only tested.
+- When a test and `make` both succeed with the same series, choice, count and random numbers, each
+  pair takes `make`'s surrogates in order, and the random numbers end in the same state. That an
+  overflow refuses a test just when it's in a surrogate that's used is only tested.
 - With no enough, each pair uses the whole count. With one, it stops at just the surrogate that gives
-  it enough, or at the count. A test that succeeds makes no surrogate after the last pair has stopped.
+  it enough, or at the count. That stopping saves time is only tested (test/early_stop.stet).
 - If two tests differ only in their lists of pairs, and both succeed, a pair that's in both gets the
   same scores and unadjusted p (proved.stet).
-- The data and each surrogate are scored by the same function of the pair's own two channels. That
-  it finds the correlations and the best lag is only tested.
+- Your data and each surrogate are scored in the same way. That the right two channels of a surrogate
+  are picked, and the correlations and the best lag are right, is only tested.
 - p is (1 + the scores that beat or tie the data's) / (1 + all of the pair's scores). It's never 0,
   and the adjusted p lies between it and 1. That the adjustment is Holm's is only tested.
 - The warnings follow the same rule as `make`'s.
 
-Proved of `make`, for every call that doesn't panic:
+Proved of `make`:
 - Except with `:rhythms`, each channel is an exact rearrangement of the original, and the call is
   refused only if the request is outside the limits in NOTES.md.
-- With `:rhythms`, each channel is finite and as long as the original. Overflow is checked on every
-  call, and is the only refusal. That ordinary values aren't refused is only tested.
+- With `:rhythms`, each channel is as long as the original, and the only refusal is for overflow.
 - A shift is circular, at least `min_shift` both ways, less than the length, and the one that's
   reported. So `:shifted(0)` is the original.
 - A shuffle has every cycle once, in one piece, in the reported order. With `:seasons`, every value
   stays at its point in the period.
-- Linked channels get the same circular shift, order of cycles or phase shifts. For phases, that
-  means that each is just what one common list of shifts would make of it alone, and in an iteration
-  that holds at every step. That the Fourier arithmetic shifts each phase, and keeps its strength,
-  is only tested.
+- Linked channels get the same circular shift, order of cycles or phase shifts, and in an iteration,
+  the same phase shifts at every step. The arithmetic that shifts the phases is only tested.
 - An iteration takes at most `max_steps` and lists each step's own mismatch, and none of those is
   lower than the one that it returns. It says `:settled` when its last listed step was no
   improvement, and `:out_of_steps` when it used every step and each improved on the one before.
@@ -270,18 +278,18 @@ Only tested, mostly against slow textbook definitions:
   likeness, a jump, a bend and a drift.
 - A test's worst mismatches, highest likenesses and counts of endings, and that its memory doesn't
   grow with the count (test/memory.stet).
-- That stopping early saves time (test/early_stop.stet), and that an enough of (1 + count) / 20
-  keeps the pairs that reach 0.05.
-- That unrelated records seldom look related without their trend and seasons
-  (test/false_alarms.stet). The figures under "Stopping early" and "Limits" were measured once.
+- That an enough of (1 + count) / 20 doesn't change which pairs reach 0.05.
+- That unrelated records seldom look related without their trend and seasons. That's tested just with
+  `:rhythms`, on bell-shaped noise of a steady spread (test/false_alarms.stet), and "Limits" has
+  records for which it's false. The figures there and under "Stopping early" were measured once.
 - That an iteration's steps are IAAFT's, alone or linked, with the values put back by rank.
-- That random choices are even, that channels which aren't linked get their own, and that a seed
-  repeats, and gives what it did before `:sequence(0)` and `:drift` were added. The compiler does
+- That surrogates really are scrambled, with every choice as likely, and that channels which aren't
+  linked are scrambled separately.
+- That a seed gives the same surrogates each time, and as in earlier versions. The compiler does
   check that `make` and `test_pairs` read no clock and no other random numbers.
 - That a plain shuffle, scrambled phases and an iteration favor no place, even among many ties.
 - How well an iteration scrambles, on a few kinds of series. test/likeness.stet checks the table
   above. Nothing limits the likeness: it's measured on every iteration, for you to read.
 
-Inside the package, it's proved that `make` builds its Fourier tables at most once, and that
-`Rhythms.of` is only given channels of their length. Indexes in the numeric code are checked at run
-time.
+It's also proved that `make` builds its Fourier tables at most once, however many channels there are,
+and that they're for the channels' length.
