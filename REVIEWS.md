@@ -63,3 +63,63 @@ These follow the stated rules, but could hurt an analyst. The worst is first.
 
 The open question in NOTES.md did no harm. Over 200 seeds near overflow, a test was refused just when
 a surrogate that it used overflowed, and 140 succeeded where the whole batch was refused.
+
+## 2027-01-08, a second look, at c489e2d
+I found no new bug, but three more ways for unrelated records to get a small p. The code hasn't
+changed since the review above, so its bug is still open.
+
+### What I tried
+Again, it was all from a separate project that added the package.
+- 3,000 random calls of `make`, with every method, up to 201 samples, ties, and links that were
+  empty or out of order. A model of my own agreed on the values, shifts, cycles, mismatches and linked
+  phases. A batch made in parts, or in a `--dev` build, was the same.
+- Those calls on three earlier versions (fcba735, 1ef63f4 and 9f61b2e), for rule 9. Each call's last
+  surrogate and the next random number were the same as today, and no warning was lost.
+- 1,000 pairs with a known lag, tested at every lag. All were found. Swapping a pair negated its lag,
+  and neither that nor a change of units changed its p.
+- A count of 2,000,000 with no enough, a link of 19,999 channels, a million cycles, a period of a
+  million, 500 lags against 501, and lengths that differ by one. None took much over 7 s.
+- False alarms with a range of `min_shift`s, few or uneven cycles, yes/no records, random walks, an
+  outlier of -9999, and one removal after another. Each share below is of 1,000 unrelated pairs.
+
+### For the owner to decide
+These follow the stated rules, but could hurt an analyst. The worst is first.
+
+1. **A large `min_shift` gives up to half of unrelated pairs the smallest possible p, with no
+   warning.** From `random.new(2)`, draw two channels of 730 `rng.normal()`s, one after the other.
+   Go on with that `rng` to test (0, 1) at lags -30 to 30, with a count of 999 and `:sequence(365)`,
+   which is "shift two years of days by at least a year". A correlation of 0.07 gets **p = 0.001**,
+   where `:sequence(0)` gives 0.92. All 999 scores are the same number. Over such pairs:
+
+   | `min_shift` | 0 | 300 | 350 | 360 | 365 |
+   |-|-|-|-|-|-|
+   | p <= 0.05 | 5% | 4% | **11%** | **23%** | **51%** |
+   | p = 0.001 | 0.1% | 0.1% | **5%** | **16%** | **51%** |
+
+   At lag 0 alone, which is what the earlier ticket's case has, `:sequence(365)` gave no false alarm.
+   README.md does advise `:sequence(0)`, but the only harm that it names for `test_pairs` is the
+   opposite one, that a larger `min_shift` "hides a real relation". I don't call this a bug, since
+   rules 10 and 11 require just this p. Should a test warn or refuse here? README.md should at least
+   say so.
+2. **Iterating makes p too low for slow yes/no records, such as wet and dry spells.** Let x keep 0.95
+   of its last value and add normal noise, and record 1 where it's above 0, and else 0. With 240
+   samples, lags -6 to 6 and a count of 99, `:values_and_rhythms(1000)` gave p <= 0.05 for **17%**, and
+   p <= 0.01 for 7%. Of those 173, 70 had no warning. With 2,000 samples it was still 13%. `:rhythms`
+   and `:sequence(0)` gave 6% with 240.
+
+   With 256 samples, every iteration said `:settled`, after three steps on average, but a surrogate
+   switched between 0 and 1 about 48 times to its original's 26. The mismatch is truly reported, at
+   about 0.4, but README.md doesn't say how much is too much. A textbook IAAFT of my own did no
+   better. This bears on the first review's question about the example's method: of these three, only
+   `:sequence(0)` held up both here and on mostly dry records.
+3. **Removing the seasons and then the trend can make a relation.** Take 240 samples of standard
+   normal noise plus 0.2 t + 4 sin(t π / 6), and test with `:rhythms`, lags -6 to 6 and a count of 99.
+   After `.without(:seasons(12)).without(:trend)`, **43%** reached p <= 0.05, and nine in ten of those
+   had no warning. The other order, or `:trend_and_seasons(12)`, gave 6%. README.md doesn't say that
+   the order matters.
+4. **Smaller things.**
+   - Asking for just the warnings, with a count of 0, took 2.7 GB and 4 s for one channel of
+     10,000,019 samples, which is 80 MB.
+   - The warning for [1, 2, 3] reads "a bend Infinity times its usual size", and for [0.1, 0.2, 0.3],
+     "10808639105689190.0 times".
+   - A caller in another package can't print a `Keep` or a `Change`: `"{keep}"` doesn't compile.
