@@ -118,3 +118,18 @@ test "half of an odd length is rounded down" {
   lags = each(Lags { lowest: -4, highest: 3 }, Lags { lowest: -3, highest: 4 })
   expect relation(values, values, lags, :rhythms, 1) fails :lag_out_of_range
 }
+
+test "a large least shift can't give noise the smallest p" {
+  var rng = random.new(2)
+  series = Series.new(List.filled_by(2, _ => List.filled_by(730, _ => rng.normal())))
+  lags = Lags { lowest: -30, highest: 30 }
+  for min_shift in [365, 182, 1] {
+    keep = Keep.sequence(min_shift)
+    expect test_pairs(series, [(0, 1)], lags, keep, 999, edit rng) fails _
+    expect test_pairs(series, [(0, 1)], lags, keep, 999, edit rng, 10) fails _
+  }
+
+  // This p also needs the refusals to have left the random numbers alone.
+  found = test_pairs(series, [(0, 1)], lags, :sequence(0), 999, edit rng).relations[0]
+  expect found.lag == -30 and found.correlation.is_near(0.0729, 1e-4) and found.p == 0.92
+}
