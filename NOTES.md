@@ -28,6 +28,7 @@
 14. A pair stops at just the surrogate that gives it enough, or at the count, and its p counts just
     those that it used.
 15. A pair's scores and its unadjusted p don't depend on which other pairs I list.
+16. I never get a p from circular shifts unless every shift was as likely.
 
 ## Other rules
 - A request is refused if it leaves nothing to scramble. `min_shift` runs from 0 to half the length

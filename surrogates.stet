@@ -131,6 +131,10 @@ pub fn test_pairs(
     every (first, second) in pairs { not series.are_linked(first, second) }
   }
 
+  // A p from shifts is only fair if none is left out, so each is drawn from the whole circle.
+  claim if succeeds and keep is :sequence(min_shift) { min_shift == 0 }
+  claim before Rng.between(_, low, high) { low == 0 and high == series.length - 1 }
+
   claim if succeeds {
     every found in result.relations { 0.0 < found.p <= found.adjusted_p <= 1.0 }
   }

@@ -133,3 +133,20 @@ test "a large least shift can't give noise the smallest p" {
   found = test_pairs(series, [(0, 1)], lags, :sequence(0), 999, edit rng).relations[0]
   expect found.lag == -30 and found.correlation.is_near(0.0729, 1e-4) and found.p == 0.92
 }
+
+// Against a single spike, each timing of the doubling channel has a score of its own.
+test "a p from shifts rests on every timing of the pair, about equally" {
+  length = each(3..=8)
+  spike = List.filled_by(length, t => if t == 0 { 1.0 } else { 0.0 })
+  doubling = List.filled_by(length, t => 2.0.powi(t))
+  for min_shift in 0..=length / 2 {
+    found = relation(spike, doubling, same_time, :sequence(min_shift), 400 * length) catch _ {
+      expect min_shift > 0
+      continue
+    }
+
+    timings = found.surrogate_scores.group_by(score => score.to_fixed(6))
+    expect timings.size == length
+    for _, scores in timings { expect 340 < scores.size < 460 }
+  }
+}
