@@ -17,8 +17,9 @@
 7. The same series and the same random numbers give me the same surrogates.
 8. A valid series is accepted, and so is a request within the limits below and in README.md, unless
    a new value overflows.
-9. A request that worked in an earlier version gives me the same surrogates from the same random
-   numbers, and keeps each warning that it had.
+9. A request that worked in an earlier version gives me the same answer from the same random
+   numbers, leaves them in the same state, and keeps each warning that it had. The one exception is
+   a test that rule 16 refuses.
 10. A test uses just the surrogates that I'd get by asking for them with the same series, choice,
     count and random numbers, and leaves those numbers in the same state, even if it stops early.
 11. My p counts just the surrogates that did as well as my data, scored in the same way. It's never
@@ -60,7 +61,8 @@
   removal is refused, and names the first such channel.
 - Half of an odd length is rounded down, for a lag as for a period.
 - A test with several faults is refused for the first that's found: in its pairs, one by one, and then
-  in its count, its enough, its lags and what to keep.
+  in its count, its enough, its lags and what to keep. A least shift from 1 to half the length comes
+  last of all.
 - A test can fail with `:values_too_large` after drawing random numbers, as `make` does, even if the
   channel that overflows is in no pair, but only in a surrogate that some pair used. Every other
   refusal comes before any is drawn.

@@ -65,8 +65,9 @@ and keeps only the scores in memory. "What to keep", below, has the choices.
 
 A `BadTest` says which of these it was: no pairs, a channel that doesn't exist, a channel paired
 with itself or with one that's linked to it, a count below 1, an enough below 1, a lowest lag above
-the highest, or a lag beyond half the length. Those are refused before any random number is drawn,
-and so is a choice of what to keep that's outside its limits, with a `BadKeep`.
+the highest, a lag beyond half the length, or a `:sequence` whose `min_shift` is from 1 to half the
+length (`:min_shift_above_zero`). Those are refused before any random number is drawn, and so is a
+choice of what to keep that's outside its limits, with a `BadKeep`.
 
 ### Stopping early
 A pair that's plainly unrelated shows it within a few surrogates. To stop there, say how many
@@ -161,8 +162,8 @@ step, and `steps.likeness` says how like the original the result is. A series th
 fails with a `BadSeries`, and a request that can't be met with a `BadKeep`.
 
 **For a p-value from shifts, use `:sequence(0)`.** Every shift is then equally likely, including
-`:shifted(0)`, which is the original. `test_pairs` shifts both channels, so a larger `min_shift`
-makes them move together more often, which hides a real relation. In a test of your own, count a
+`:shifted(0)`, which is the original. `test_pairs` refuses a larger `min_shift`, with which even
+noise could get the smallest p, though `make` takes one. In a test of your own, count a
 surrogate that ties with the original as doing as well. If you shift just one signal, a larger
 `min_shift` leaves out the shifts that would do about as well, which makes p too low, and in a short
 record even 1 does harm. Of 10,000 unrelated pairs tested in that way at lag 0, with 99 surrogates
@@ -241,6 +242,8 @@ Proved of `test_pairs`:
   untouched. The only other refusal is for overflow, with `:rhythms`. That a refusal names the right
   fault is only tested.
 - You never get a p for channels that are linked.
+- You get a p from shifts only with `:sequence(0)`, and each shift is drawn from the whole circle.
+  That they then come up equally often is only tested.
 - When a test and `make` both succeed with the same series, choice, count and random numbers, each
   pair takes `make`'s surrogates in order, and the random numbers end in the same state. That an
   overflow refuses a test just when it's in a surrogate that's used is only tested.

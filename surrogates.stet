@@ -119,8 +119,9 @@ pub fn test_pairs(
   edit rng: Rng,
   enough: Int? = none,
 ) -> Findings fails BadTest | BadKeep uses nothing {
-  spec is_allowed =
-    can_test(series, pairs, lags, count, enough else count) and keep.fits(series.length)
+  spec is_allowed = can_test(series, pairs, lags, count, enough else count)
+    and keep.fits(series.length)
+    and if keep is :sequence(min_shift) { min_shift == 0 }
 
   claim if is_allowed {
     succeeds or (keep is :rhythms and fails BadKeep.values_too_large)
@@ -170,6 +171,10 @@ pub fn test_pairs(
   stop_at = enough else count
   check_test(series, pairs, lags, count, stop_at)
   keep.check(series.length)
+
+  // With some shifts left out, the surrogates try too few timings, and noise can beat them all.
+  if keep is :sequence(min_shift) and min_shift > 0 { fail BadTest.min_shift_above_zero }
+
   groups = groups_of(series)
   observed = peaks(series.channels, pairs, lags)
 

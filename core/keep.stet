@@ -5,7 +5,7 @@ import ./cycles { are_boundaries }
 pub type Keep =
   // Keeps the values and their sequence, and scrambles only when they happen. The series is shifted
   // in a circle, by at least this many samples in both directions. With 0, every shift is as
-  // likely, including the one that gives the original, which is what a p-value needs.
+  // likely, including the one that gives the original, and a test of pairs takes only that.
   | sequence(Int)
   // Keeps the values and the shape of each cycle, and shuffles the cycles. Each runs from one of
   // these positions up to the next. What lies before the first or from the last on stays in place.

@@ -27,6 +27,7 @@ pub type BadTest =
   | enough_below_one
   | lags_out_of_order
   | lag_out_of_range
+  | min_shift_above_zero
 
 pub BadTest is Shown {
   fn text(self) -> Text {
@@ -40,6 +41,7 @@ pub BadTest is Shown {
       :enough_below_one => "enough has to be at least one surrogate that does as well as the data"
       :lags_out_of_order => "the lowest lag is above the highest"
       :lag_out_of_range => "a lag can't be more than half the series' length, either way"
+      :min_shift_above_zero => "a test needs every shift to be as likely, so use a least shift of 0"
     }
   }
 }

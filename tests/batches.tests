@@ -59,13 +59,14 @@ fn expect_as_by_hand(
 test "a test of one pair scrambles the whole series, as a batch does" (seed: Int) {
   // The ramp is in no pair, and brings a warning.
   series = Series.new([ramp(30), wandering(30, 1), skewed(30, 2)], linked: [[0, 2]])
-  expect_as_by_hand(series, [(2, 1)], Lags { lowest: -2, highest: 4 }, each(every_keep()), seed)
+  keep = each(every_keep(min_shift: 0))
+  expect_as_by_hand(series, [(2, 1)], Lags { lowest: -2, highest: 4 }, keep, seed)
 }
 
 test "a test that stops early uses the start of a batch, and draws all of it" (seed: Int) {
   series = Series.new([ramp(30), wandering(30, 1), skewed(30, 2)], linked: [[0, 2]])
   lags = Lags { lowest: -2, highest: 4 }
-  expect_as_by_hand(series, [(2, 1)], lags, each(every_keep()), seed, enough: 2)
+  expect_as_by_hand(series, [(2, 1)], lags, each(every_keep(min_shift: 0)), seed, enough: 2)
 }
 
 test "only the iterations that ran out of steps are counted" {

@@ -31,14 +31,14 @@ test "one pair stops, and the others go on" {
 }
 
 test "a pair that always ties loses its later scores, and nothing else changes" {
-  keep = each(every_keep())
+  keep = each(every_keep(min_shift: 0))
   var expected = test_noise(keep, none)
   expected.relations[0].surrogate_scores.truncate(50)
   expect test_noise(keep, 50) == expected
 }
 
 test "an enough of the count or more changes nothing" {
-  keep = each(every_keep())
+  keep = each(every_keep(min_shift: 0))
   expected = test_noise(keep, none)
   for enough in [99, 100, Int.max_value()] { expect test_noise(keep, enough) == expected }
 }

@@ -1,7 +1,7 @@
 // Testing whether pairs of channels are related.
 
 import random
-import surrogates { Keep, Lags, Relation, Series, test_pairs }
+import surrogates { BadTest, Keep, Lags, Relation, Series, make, test_pairs }
 import ./samples { every_keep, wandering }
 
 const same_time = Lags { lowest: 0, highest: 0 }
@@ -30,12 +30,22 @@ test "a channel that was all trend and seasons is related to nothing" {
   series = Series.new([fitted, wandering(36, 1)]).without(:trend_and_seasons(3))
   lags = Lags { lowest: -2, highest: 2 }
   var rng = random.new(1)
-  found = test_pairs(series, [(0, 1)], lags, each(every_keep()), 19, edit rng).relations[0]
+  found =
+    test_pairs(series, [(0, 1)], lags, each(every_keep(min_shift: 0)), 19, edit rng).relations[0]
   expect found.lag == 0 and found.correlation == 0.0 and found.p == 1.0
 }
 
-test "copies that always move together tie every time" {
-  expect relation(rising, rising, same_time, :sequence(2), 99).p == 1.0
+test "copies tie every time that they move together, even if rounding lowers their score" {
+  found = relation(rising, rising, same_time, :sequence(0), 99)
+  var rng = random.new(1), together = List<F64>()
+  for at, made in make(Series.new([rising, rising]), :sequence(0), 99, edit rng).surrogates {
+    if made.channels[0].change == made.channels[1].change {
+      together.push(found.surrogate_scores[at])
+    }
+  }
+
+  expect together.any(score => score < found.correlation)
+  expect found.p == F64(1 + together.size) / 100.0
 }
 
 test "copies of four samples line up again in a quarter of their shifts" {
@@ -125,8 +135,8 @@ test "a large least shift can't give noise the smallest p" {
   lags = Lags { lowest: -30, highest: 30 }
   for min_shift in [365, 182, 1] {
     keep = Keep.sequence(min_shift)
-    expect test_pairs(series, [(0, 1)], lags, keep, 999, edit rng) fails _
-    expect test_pairs(series, [(0, 1)], lags, keep, 999, edit rng, 10) fails _
+    expect test_pairs(series, [(0, 1)], lags, keep, 999, edit rng) fails :min_shift_above_zero
+    expect test_pairs(series, [(0, 1)], lags, keep, 999, edit rng, 10) fails :min_shift_above_zero
   }
 
   // This p also needs the refusals to have left the random numbers alone.
@@ -149,4 +159,24 @@ test "a p from shifts rests on every timing of the pair, about equally" {
     expect timings.size == length
     for _, scores in timings { expect 340 < scores.size < 460 }
   }
+}
+
+test "a least shift over 0 is refused after every other fault, and the refusal says to use 0" {
+  expect relation(rising, rising, same_time, :sequence(2), 99) fails :min_shift_above_zero
+  expect "{BadTest.min_shift_above_zero}"
+    == "a test needs every shift to be as likely, so use a least shift of 0"
+
+  for keep in [Keep.sequence(3), :sequence(-1)] {
+    expect relation(rising, rising, same_time, keep, 99) fails :min_shift_out_of_range
+  }
+
+  (keep, backward) = (Keep.sequence(2), Lags { lowest: 1, highest: 0 })
+  expect relation(rising, rising, same_time, keep, 0) fails :count_below_one
+  expect relation(rising, rising, backward, keep, 99) fails :lags_out_of_order
+  expect relation(rising, rising, Lags { lowest: 0, highest: 3 }, keep, 99) fails :lag_out_of_range
+
+  series = Series.new([rising, rising])
+  var rng = random.new(1)
+  expect test_pairs(series, [], same_time, keep, 99, edit rng) fails :no_pairs
+  expect test_pairs(series, [(0, 1)], same_time, keep, 99, edit rng, 0) fails :enough_below_one
 }

@@ -25,9 +25,16 @@ pub fn steps_of(channel: Channel) -> Iteration {
   steps
 }
 
-// One request of each kind, for a series of at least 30 samples.
-pub fn every_keep() -> List<Keep> {
-  [:sequence(1), :cycles([0, 3, 7, 12, 18, 25, 30]), :seasons(3), :rhythms, :values_and_rhythms(5)]
+// One request of each kind, for a series of at least 30 samples. A test of pairs needs a least
+// shift of 0.
+pub fn every_keep(min_shift: Int = 1) -> List<Keep> {
+  [
+    :sequence(min_shift),
+    :cycles([0, 3, 7, 12, 18, 25, 30]),
+    :seasons(3),
+    :rhythms,
+    :values_and_rhythms(5),
+  ]
 }
 
 // A signal that changes slowly, since each sample keeps most of the one before.
