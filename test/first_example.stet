@@ -1,5 +1,5 @@
 // Analysts copy README.md's first example, so this checks that its method seldom calls unrelated
-// records related.
+// records related, whatever their shape, and whether they change quickly or slowly.
 
 import random { Rng }
 import surrogates { Keep, Lags, Series }
@@ -13,7 +13,10 @@ const methods: List<(Text, Keep)> = [
   (":values_and_rhythms(1000)", :values_and_rhythms(1000)),
 ]
 
-type Kind = mostly_dry | stormy_winters
+type Shape = bell | skewed | long_tailed | mostly_dry | yes_or_no | stormy_winters
+
+// Each sample is shaped from a level that keeps this much `memory` of its last value.
+data Kind { shape: Shape, memory: F64 }
 
 data TooManyFalseAlarms { kinds: List<Kind> }
 
@@ -28,10 +31,16 @@ fn first_method() -> Keep {
 }
 
 fn monthly_record(kind: Kind, edit rng: Rng) -> List<F64> {
+  var x = rng.normal()
   List.filled_by(240, t => {
-    x = rng.normal()
-    match kind {
+    // This keeps x standard normal.
+    x = kind.memory * x + (1.0 - kind.memory * kind.memory).sqrt() * rng.normal()
+    match kind.shape {
+      :bell => x
+      :skewed => x.exp()
+      :long_tailed => x.powi(3)
       :mostly_dry => max(x - 1.5, 0.0)
+      :yes_or_no => if x > 0.0 { 1.0 } else { 0.0 }
       :stormy_winters => if t % 12 < 3 { 10.0 * x } else { x }
     }
   })
@@ -52,10 +61,13 @@ fn false_alarms(kind: Kind, keep: Keep) -> Int {
 
 fn main() {
   var kinds = List<Kind>()
-  for kind in Kind.all {
-    alarms = false_alarms(kind, first_method())
-    Console.print("{kind.name}: of 1,000 unrelated pairs, {alarms} look related")
-    if alarms >= 90 { kinds.push(kind) }
+  for shape in Shape.all {
+    for memory in [0.0, 0.95] {
+      kind = Kind { shape, memory }
+      alarms = false_alarms(kind, first_method())
+      Console.print("{kind}: of 1,000 unrelated pairs, {alarms} look related")
+      if alarms >= 90 { kinds.push(kind) }
+    }
   }
 
   if not kinds.is_empty() { fail TooManyFalseAlarms { kinds } }
