@@ -16,7 +16,7 @@ fn report(rain: List<F64>, river: List<F64>, prices: List<F64>) {
   pairs = [(0, 1), (0, 2)]
   lags = Lags { lowest: -6, highest: 6 }
   var rng = random.new(2027)
-  findings = surrogates.test_pairs(series, pairs, lags, :rhythms, 999, edit rng)
+  findings = surrogates.test_pairs(series, pairs, lags, :sequence(0), 999, edit rng)
 
   for warning in findings.warnings { Console.print("warning: {warning}") }
   for at, found in findings.relations {
@@ -25,6 +25,13 @@ fn report(rain: List<F64>, river: List<F64>, prices: List<F64>) {
   }
 }
 ```
+
+`:sequence(0)` makes the surrogates by circular shifts, which cope with skewed or mostly dry records.
+In choosing a method:
+- Shifts miss more real relations as the lags widen.
+- `:rhythms` suits only bell-shaped records of a steady spread.
+- Iterating, by `:values_and_rhythms(1000)`, copes with skew, but on slow yes/no records it gave
+  p <= 0.05 for about a fifth of unrelated pairs.
 
 Samples have to be finite and evenly spaced, and any length from 2 up will do. demo/main.stet is a
 whole analysis, which you can build with `stet build demo/main.stet -o tmp/demo`.
@@ -102,7 +109,8 @@ days took two minutes with all 999, 6 s with an enough of 50, and 2 s with 10.
   `:sequence(0)`, about 5% did.
 - **A season that varies more than the others stays in,** since only its level is removed. Where
   three months had ten times the spread, about a quarter of unrelated pairs reached p <= 0.05 with
-  `:rhythms` or `:values_and_rhythms(1000)`. No warning looks for this or for skew.
+  `:rhythms` or `:values_and_rhythms(1000)`. With `:sequence(0)`, 5% did at lags -6 to 6, but 12% at
+  -2 to 2, and 21% at lag 0 alone. No warning looks for this or for skew.
 - **Many pairs need a larger count.** With m pairs, no adjusted p is below m / (1 + count), unless
   that's over 1. So reaching 0.05 takes a count of at least 20 m - 1, which is 899 for 45 pairs.
 - **A wide range of lags weakens a test by circular shifts.** A small shift only moves a real
@@ -282,9 +290,11 @@ Only tested, mostly against slow textbook definitions:
 - A test's worst mismatches, highest likenesses and counts of endings, and that its memory doesn't
   grow with the count (test/memory.stet).
 - That an enough of (1 + count) / 20 doesn't change which pairs reach 0.05.
-- That unrelated records seldom look related without their trend and seasons. That's tested just with
-  `:rhythms`, on bell-shaped noise of a steady spread (test/false_alarms.stet), and "Limits" has
-  records for which it's false. The figures there and under "Stopping early" were measured once.
+- That unrelated records seldom look related without their trend and seasons. That's tested just at
+  lags -6 to 6: with the first example's method on six shapes of record (test/first_example.stet), and
+  with `:rhythms` on bell-shaped noise of a steady spread (test/false_alarms.stet). "Limits" has
+  records for which it's false. The figures there, beside the first example and under "Stopping
+  early" were measured once.
 - That an iteration's steps are IAAFT's, alone or linked, with the values put back by rank.
 - That surrogates really are scrambled, with every choice as likely, and that channels which aren't
   linked are scrambled separately.
