@@ -19,6 +19,13 @@ test "a channel loses its trend, its seasons or both" {
   expect_near(without(four, :trend_and_seasons(2)), [0.5, -0.5, -0.5, 0.5])
 }
 
+test "a line leaves a sawtooth if its seasons go before its trend, and nothing if both go together" {
+  stairs = without(ramp(4), :seasons(2))
+  expect_near(stairs, [-1.0, -1.0, 1.0, 1.0])
+  expect_near(without(stairs, :trend), [0.2, -0.6, 0.6, -0.2])
+  expect without(ramp(4), :trend_and_seasons(2)) == List.filled(4, 0.0)
+}
+
 test "an unfinished last period counts in the fit" {
   expect_near(without(five, :seasons(2)), [-2.0, -1.5, -1.0, 1.5, 3.0])
   expect_near(without(five, :trend_and_seasons(2)), [0.6, -0.2, -1.0, 0.2, 0.4])
