@@ -46,6 +46,11 @@ own least-squares fit.
 | `:seasons(period)` | A level for each season |
 | `:trend_and_seasons(period)` | Those levels and one slope, fitted together |
 
+**If your records have both, remove both together,** with `:trend_and_seasons(period)`. Removed first,
+the seasons' levels take in the trend's rise within a period, and removing the trend afterward leaves
+the same sawtooth in every channel that had one. With a steep trend, that gave p <= 0.05 for about
+two in five unrelated pairs, where removing both together gave about 5%.
+
 The period runs from 1 to half the length, and an unfinished last one counts too. A remainder whose
 standard deviation is at most a billionth of the channel's becomes exactly 0. Any other period, or a
 remainder that would overflow, fails with a `BadRemoval`.

@@ -13,7 +13,8 @@ pub type Pattern =
   | trend
   // A level for each point in a period of this many samples.
   | seasons(Int)
-  // Those levels and one slope, fitted together.
+  // Those levels and one slope, fitted together. Use this if there are both, since removing the
+  // seasons and then the trend leaves a sawtooth, which makes channels look related.
   | trend_and_seasons(Int)
 
 // Says why a pattern can't be removed from a series.
