@@ -30,6 +30,7 @@
     those that it used.
 15. A pair's scores and its unadjusted p don't depend on which other pairs I list.
 16. I never get a p from circular shifts unless every shift was as likely.
+17. Surrogates that I don't use cost me little more than their random numbers.
 
 ## Other rules
 - A request is refused if it leaves nothing to scramble. `min_shift` runs from 0 to half the length

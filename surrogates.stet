@@ -284,6 +284,7 @@ fn make_one(series: Series, groups: [Group], keep: Keep, edit rng: Rng) -> Surro
 // Leaves the random numbers where a successful `make_one` would.
 fn skip_one(groups: [Group], keep: Keep, edit rng: Rng) {
   claim identical(rng, rng_after_groups(groups, keep, old rng, groups.size))
+  claim never allocates
 
   for linked in groups { linked.skip(keep, edit rng) }
 }
