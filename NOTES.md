@@ -1,9 +1,7 @@
 # Notes
 
 ## Open questions about the spec
-- Where should a test leave my random numbers if it stops before a surrogate that would overflow?
-  `make` is refused there, so rule 10 has no batch to go by. For now the test draws the whole count's
-  numbers, as every test that succeeds does.
+None.
 
 ## Rules that must always hold
 1. A surrogate that keeps my values is an exact rearrangement of them: none is lost, repeated or
@@ -67,6 +65,8 @@
 - A test can fail with `:values_too_large` after drawing random numbers, as `make` does, even if the
   channel that overflows is in no pair, but only in a surrogate that some pair used. Every other
   refusal comes before any is drawn.
+- Every test that succeeds draws the whole count's random numbers, even if it stops before a
+  surrogate that would overflow.
 - Surrogates are compared with a pair's score. If lags tie, the reported correlation can be up to 1e-9
   weaker than that score. Rounding can take either a trace past 1.
 - Each p and adjusted p is a fraction that's rounded once, so an adjusted p of three times 0.05

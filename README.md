@@ -103,8 +103,9 @@ days took two minutes with all 999, 6 s with an enough of 50, and 2 s with 10.
 - **`qualities` cover just the surrogates that some pair used,** and only an overflow in one of
   those refuses the test.
 - **Your random numbers end in the same state as with no enough.** Once every pair has stopped, no
-  more surrogates are made, but their numbers are still drawn. With phases, that takes about 0.1 s
-  for 999 of those pairs, and 20 s with a million samples, so a huge count isn't free.
+  more surrogates are made, but their numbers are still drawn. That takes 1 or 2 ns for each number,
+  and phases take one for every two samples. With a count of 999,999 and an enough of 10, those
+  records took about 5 s.
 
 ### Limits
 - **Only straight trends and fixed seasons are removed.** A curve, a step, or seasons that grow or
@@ -261,7 +262,8 @@ Proved of `test_pairs`:
   pair takes `make`'s surrogates in order, and the random numbers end in the same state. That an
   overflow refuses a test just when it's in a surrogate that's used is only tested.
 - With no enough, each pair uses the whole count. With one, it stops at just the surrogate that gives
-  it enough, or at the count. That stopping saves time is only tested (test/early_stop.stet).
+  it enough, or at the count. Drawing the unused surrogates' numbers allocates no memory. That it
+  takes little more time than a plain loop is only tested (test/early_stop.stet, test/unused.stet).
 - If two tests differ only in their lists of pairs, and both succeed, a pair that's in both gets the
   same scores and unadjusted p (proved.stet).
 - Your data and each surrogate are scored in the same way. That the right two channels of a surrogate

@@ -15,6 +15,7 @@ import ./core/patterns
 import ./core/quality
 import ./core/real_fourier { RealFourier }
 import ./core/series as checked
+import ./core/skipping { groups_add_up, rng_after_groups, skip_groups }
 import ./core/tally as tallying { Tally, add_scores, stop_in_time }
 
 pub type Series = checked.Series
@@ -214,11 +215,8 @@ pub fn test_pairs(
   }
 
   // What the caller draws next mustn't depend on when her pairs stopped.
-  for drawn in made..count {
-    invariant identical(rng, rng_after(series, keep, old rng, drawn))
-
-    skip_one(groups, keep, edit rng)
-  }
+  skip(series, keep, count - made, edit rng)
+  proof counts_add_up(series, keep, old rng, made, count - made)
 
   Findings { relations: relations(tallies), qualities, warnings: bad_joins(series) }
 }
@@ -251,13 +249,13 @@ fn make_one(series: Series, groups: [Group], keep: Keep, edit rng: Rng) -> Surro
   claim if succeeds { result.is_measured_against(series) }
   claim if succeeds { result.keeps_links(series, keep) }
   claim if succeeds {
-    identical(rng, rng_after_groups(groups, keep, old rng, groups.size))
+    identical(rng, rng_after_groups(keep, series.length, old rng, groups.size))
   }
 
   var parts = List<Scrambled>()
   for at, linked in groups {
     invariant parts.size == at
-    invariant identical(rng, rng_after_groups(groups, keep, old rng, at))
+    invariant identical(rng, rng_after_groups(keep, series.length, old rng, at))
     invariant every done, part in parts {
       share_phase_shifts(keep, groups[done].channels, part.channels)
     }
@@ -281,12 +279,22 @@ fn make_one(series: Series, groups: [Group], keep: Keep, edit rng: Rng) -> Surro
   surrogate
 }
 
-// Leaves the random numbers where a successful `make_one` would.
-fn skip_one(groups: [Group], keep: Keep, edit rng: Rng) {
-  claim identical(rng, rng_after_groups(groups, keep, old rng, groups.size))
+// Leaves the random numbers where making `count` surrogates would, if none overflowed.
+fn skip(series: Series, keep: Keep, count: Int, edit rng: Rng) {
+  proved require count >= 0 and keep.fits(series.length)
+
+  claim identical(rng, rng_after(series, keep, old rng, count))
   claim never allocates
 
-  for linked in groups { linked.skip(keep, edit rng) }
+  // The groups all draw alike, so they needn't take turns.
+  for done in 0..series.groups.size {
+    invariant identical(rng, rng_after_groups(keep, series.length, old rng, count * done))
+
+    skip_groups(keep, series.length, count, edit rng)
+    proof groups_add_up(keep, series.length, old rng, count * done, count)
+  }
+
+  proof draws_by_groups(series, keep, old rng, count)
 }
 
 fn channel_of(part: Scrambled, member: Size) -> Channel {
@@ -345,19 +353,38 @@ fn draw(series: Series, keep: Keep, before: Rng) -> Surrogate {
   }
 }
 
-// The random numbers that are left once the first `done` groups have drawn for one surrogate.
-spec fn rng_after_groups(groups: [Group], keep: Keep, start: Rng, done: Int) -> Rng {
-  last = groups.get(done - 1) else return start
-  last.rng_after_skip(keep, rng_after_groups(groups, keep, start, done - 1))
-}
-
 // The random numbers that are left once `count` surrogates have been made or skipped.
 pub spec fn rng_after(series: Series, keep: Keep, start: Rng, count: Int) -> Rng {
   if count <= 0 {
     start
   } else {
     before = rng_after(series, keep, start, count - 1)
-    rng_after_groups(groups_of(series), keep, before, series.groups.size)
+    rng_after_groups(keep, series.length, before, series.groups.size)
+  }
+}
+
+proof fn counts_add_up(series: Series, keep: Keep, start: Rng, first: Int, more: Int) {
+  require first >= 0, more >= 0
+
+  claim identical(
+    rng_after(series, keep, rng_after(series, keep, start, first), more),
+    rng_after(series, keep, start, first + more),
+  )
+
+  if more > 0 { counts_add_up(series, keep, start, first, more - 1) }
+}
+
+proof fn draws_by_groups(series: Series, keep: Keep, start: Rng, count: Int) {
+  require count >= 0
+
+  claim identical(
+    rng_after(series, keep, start, count),
+    rng_after_groups(keep, series.length, start, count * series.groups.size),
+  )
+
+  if count > 0 {
+    draws_by_groups(series, keep, start, count - 1)
+    groups_add_up(keep, series.length, start, (count - 1) * series.groups.size, series.groups.size)
   }
 }
 

@@ -57,13 +57,14 @@ test "the same random numbers give the same surrogates, at once or in parts" (se
   }
 }
 
-test "skipping a surrogate draws the same random numbers as making it" (seed: Int) {
+test "skipping surrogates draws the same random numbers as making them" (seed: Int) {
+  count = each(0, 1, 3)
   values = List.filled_by(each(11, 12), t => F64(t * t % 7))
   series = Series.new([values, values.reversed(), values], linked: [[2, 0], []])
   for keep in each_keep() + [Keep.seasons(3), :cycles([1, 2, 5, 9]), :sequence(values.size / 2)] {
     var making = random.new(seed), skipping = random.new(seed)
-    _ = make(series, keep, 1, edit making)
-    skip_one(groups_of(series), keep, edit skipping)
+    _ = make(series, keep, count, edit making)
+    skip(series, keep, count, edit skipping)
     expect skipping.next() == making.next()
   }
 }

@@ -6,8 +6,9 @@ import ./cycles
 import ./iteration { Iteration, best_match }
 import ./keep { BadKeep, Keep }
 import ./real_fourier { RealFourier }
-import ./rhythms { Rhythms, is_rephased }
+import ./rhythms { Rhythms, is_rephased, random_phase_shifts }
 import ./shifts
+import ./skipping { rng_after_group }
 
 // What was done to a channel.
 pub type Change =
@@ -47,7 +48,7 @@ pub fn Group.scrambled(self, keep: Keep, edit rng: Rng) -> Scrambled {
   proved require keep.fits(@length)
 
   claim succeeds or (keep is :rhythms and fails BadKeep.values_too_large)
-  claim identical(rng, @rng_after_skip(keep, old rng))
+  claim identical(rng, rng_after_group(keep, @length, old rng))
   claim if succeeds { result.is_made_from(@channels, keep) }
   claim if succeeds { share_phase_shifts(keep, @channels, result.channels) }
   claim if succeeds {
@@ -60,16 +61,6 @@ pub fn Group.scrambled(self, keep: Keep, edit rng: Rng) -> Scrambled {
     :seasons(period) => @shuffled_by_period(period, edit rng)
     :rhythms => @rephased(edit rng)
     :values_and_rhythms(max_steps) => @iterated(max_steps, edit rng)
-  }
-}
-
-// Draws just the random numbers that `scrambled` would, and does none of its other work.
-pub fn Group.skip(self, keep: Keep, edit rng: Rng) {
-  match keep {
-    :sequence(min_shift) => _ = shifts.random_shift(@length, min_shift, edit rng)
-    :cycles(boundaries) => _ = cycles.random_order(boundaries.size - 1, edit rng)
-    :seasons(period) => _ = cycles.random_order(@length / period, edit rng)
-    :rhythms | :values_and_rhythms(_) => _ = @rhythms.random_phase_shifts(edit rng)
   }
 }
 
@@ -106,7 +97,7 @@ fn Group.rephased(self, edit rng: Rng) -> Scrambled fails BadKeep {
   claim if succeeds { result.is_made_from(@channels, :rhythms) }
   claim if succeeds { share_phase_shifts(:rhythms, @channels, result.channels) }
 
-  phase_shifts = @rhythms.random_phase_shifts(edit rng)
+  phase_shifts = random_phase_shifts(@length, edit rng)
   channels = List.filled_by(@channels.size, member => @rhythms.rephased(member, phase_shifts))
 
   // Each member is what the common phase shifts would make of it alone.
@@ -119,7 +110,7 @@ fn Group.rephased(self, edit rng: Rng) -> Scrambled fails BadKeep {
 }
 
 fn Group.iterated(self, max_steps: Int, edit rng: Rng) -> Scrambled {
-  phase_shifts = @rhythms.random_phase_shifts(edit rng)
+  phase_shifts = random_phase_shifts(@length, edit rng)
   (best, steps) = best_match(@channels, @rhythms, phase_shifts, max_steps)
   Scrambled {
     channels: best.channels,
@@ -131,13 +122,6 @@ fn Group.iterated(self, max_steps: Int, edit rng: Rng) -> Scrambled {
 fn Group.measured(self, take channels: List<List<F64>>, take change: Change) -> Scrambled {
   mismatch = @rhythms.compare(channels).mismatch
   Scrambled { channels, mismatch, change }
-}
-
-// Only claims call this.
-pub fn Group.rng_after_skip(self, keep: Keep, before: Rng) -> Rng {
-  var rng = before
-  @skip(keep, edit rng)
-  rng
 }
 
 pub spec fn Scrambled.is_made_from(self, originals: [List<F64>], keep: Keep) -> Bool {

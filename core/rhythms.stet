@@ -94,10 +94,14 @@ pub fn Rhythms.likeness(self, channels: [List<F64>]) -> F64 {
   highest
 }
 
-pub fn Rhythms.random_phase_shifts(self, edit rng: Rng) -> List<Complex> {
+pub fn random_phase_shifts(length: Size, edit rng: Rng) -> List<Complex> {
+  claim identical(rng, rng_after_frequencies(length, length / 2, old rng))
+
   var phase_shifts: List<Complex> = [Complex { re: 1.0 }]
-  for k in 1..=@length / 2 {
-    if 2 * k == @length {
+  for k in 1..=length / 2 {
+    invariant identical(rng, rng_after_frequencies(length, k - 1, old rng))
+
+    if 2 * k == length {
       // A wave that turns at every sample can only be flipped.
       phase_shifts.push(Complex { re: if rng.below(2) == 0 { 1.0 } else { -1.0 } })
     } else {
@@ -106,6 +110,30 @@ pub fn Rhythms.random_phase_shifts(self, edit rng: Rng) -> List<Complex> {
   }
 
   phase_shifts
+}
+
+// Draws what `random_phase_shifts` would.
+pub inline fn skip_phase_shifts(length: Size, edit rng: Rng) {
+  claim identical(rng, rng_after_frequencies(length, length / 2, old rng))
+
+  for k in 1..=length / 2 {
+    invariant identical(rng, rng_after_frequencies(length, k - 1, old rng))
+
+    if 2 * k == length { _ = rng.below(2) } else { _ = rng.float() }
+  }
+}
+
+// Only claims call this.
+fn rng_after_frequency(length: Size, k: Int, before: Rng) -> Rng {
+  var rng = before
+  if 2 * k == length { _ = rng.below(2) } else { _ = rng.float() }
+  rng
+}
+
+// The random numbers that are left once the frequencies up to `k` have their phase shifts.
+pub spec fn rng_after_frequencies(length: Size, k: Int, start: Rng) -> Rng {
+  if not (1 <= k <= length / 2) { return start }
+  rng_after_frequency(length, k, rng_after_frequencies(length, k - 1, start))
 }
 
 // Returns one channel with its phases shifted, in its own units.
