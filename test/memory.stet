@@ -3,16 +3,11 @@
 
 import random
 import surrogates { Keep, Lags, Series }
-import unix
+import ./usage { peak_bytes }
 
 const allowed_growth = 4_000_000
 
 data Grew { keep: Keep, bytes: Int }
-
-fn peak_bytes() -> Int {
-  :ok(_, _, peak) = Process.resource_usage() else panic("the peak memory isn't known")
-  peak
-}
 
 fn main() {
   var rng = random.new(1)

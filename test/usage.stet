@@ -7,3 +7,8 @@ pub fn cpu_time() -> Duration {
   :ok(user, system, _) = Process.resource_usage() else panic("the time used isn't known")
   1us * (user + system)
 }
+
+pub fn peak_bytes() -> Int {
+  :ok(_, _, peak) = Process.resource_usage() else panic("the peak memory isn't known")
+  peak
+}
