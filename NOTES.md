@@ -46,7 +46,8 @@ None.
   or likeness. Alone, it gets 0 for both.
 - The limit for a jump, a bend or a drift is three, and exactly three gets no warning. Within
   rounding of three it can go either way, as when the samples are tenths, which an F64 can't hold.
-- Warnings don't depend on the method, the links or the count.
+- Warnings don't depend on the method, the links or the count. A count of 0 costs only what finding
+  them does, but a request outside the limits is still refused.
 - A drift compares the means of a channel's first and last stretches, whose size is the square root
   of its length, rounded down. One of at most a billionth of the channel's standard deviation counts
   as none. That deviation divides by the length, as the mismatch's does, and not by one less.

@@ -90,6 +90,7 @@ pub fn make(series: Series, keep: Keep, count: Size, edit rng: Rng) -> Batch fai
 
   // Fourier tables can be twenty times a channel's size, so all the groups share one set.
   claim RealFourier.new.calls.size <= 1
+  claim if count == 0 { RealFourier.new never called }
 
   keep.check(series.length)
   groups = groups_of(series)

@@ -1,6 +1,7 @@
 // Rules that hold whatever is kept.
 
 import random
+import sim
 
 fn each_keep() -> List<Keep> {
   [:sequence(0), :sequence(1), :cycles([0, 1, 2]), :seasons(1), :rhythms, :values_and_rhythms(20)]
@@ -66,5 +67,14 @@ test "skipping surrogates draws the same random numbers as making them" (seed: I
     _ = make(series, keep, count, edit making)
     skip(series, keep, count, edit skipping)
     expect skipping.next() == making.next()
+  }
+}
+
+test "a count of 0 takes only the memory that finding the warnings does" (rows: Rows) {
+  series = Series.new(List.filled_by(3, at => rows.map(row => F64(row[at]))), linked: [[2, 0], []])
+  needed = sim.bytes_allocated(() => { _ = bad_joins(series) })
+  var rng = random.new(1)
+  for keep in each_keep() {
+    expect sim.bytes_allocated(() => { _ = make(series, keep, 0, edit rng) }) <= needed
   }
 }
