@@ -312,4 +312,5 @@ Only tested, mostly against slow textbook definitions:
   above. Nothing limits the likeness: it's measured on every iteration, for you to read.
 
 It's also proved that `make` builds its Fourier tables at most once, however many channels there are,
-and that they're for the channels' length.
+that they're for the channels' length, and that a count of 0 builds none. That it then takes only the
+memory that the warnings need is only tested.

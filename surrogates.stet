@@ -93,8 +93,9 @@ pub fn make(series: Series, keep: Keep, count: Size, edit rng: Rng) -> Batch fai
   claim if count == 0 { RealFourier.new never called }
 
   keep.check(series.length)
-  groups = groups_of(series)
+  if count == 0 { return Batch { surrogates: [], warnings: bad_joins(series) } }
 
+  groups = groups_of(series)
   var surrogates = List<Surrogate>()
   for made in 0..count {
     invariant surrogates.size == made

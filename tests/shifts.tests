@@ -61,7 +61,7 @@ test "linked channels share their shift when it may be 0" {
 }
 
 test "the least shift runs from 0 to half the length, and a refusal says so" {
-  expect stand_ins(four, :sequence(each(-1, 3)), 1) fails BadKeep.min_shift_out_of_range
+  expect stand_ins(four, :sequence(each(-1, 3)), each(0, 1)) fails BadKeep.min_shift_out_of_range
   expect "{BadKeep.min_shift_out_of_range}"
     == "the least shift has to be from 0 to half the series' length"
 }
