@@ -254,6 +254,10 @@ fn make_one(series: Series, groups: [Group], keep: Keep, edit rng: Rng) -> Surro
     identical(rng, rng_after_groups(keep, series.length, old rng, groups.size))
   }
 
+  claim before Rng.between(_, low, high) {
+    keep is :sequence(min_shift) and if min_shift == 0 { low == 0 and high == series.length - 1 }
+  }
+
   var parts = List<Scrambled>()
   for at, linked in groups {
     invariant parts.size == at
