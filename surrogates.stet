@@ -294,6 +294,7 @@ fn skip(series: Series, keep: Keep, count: Int, edit rng: Rng) {
 
   // The groups all draw alike, so they needn't take turns.
   for done in 0..series.groups.size {
+    // Only how many groups have been skipped matters, and not which.
     invariant identical(rng, rng_after_groups(keep, series.length, old rng, count * done))
 
     skip_groups(keep, series.length, count, edit rng)

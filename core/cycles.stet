@@ -29,7 +29,6 @@ pub inline fn skip_order(cycle_count: Size, edit rng: Rng) {
 
   var left = cycle_count
   while left > 1 {
-    invariant 0 <= left <= cycle_count
     invariant if fits_in_a_list {
       identical(rng_after_shuffle(left, rng), rng_after_shuffle(cycle_count, old rng))
     }

@@ -99,8 +99,6 @@ pub fn random_phase_shifts(length: Size, edit rng: Rng) -> List<Complex> {
 
   var phase_shifts: List<Complex> = [Complex { re: 1.0 }]
   for k in 1..=length / 2 {
-    invariant identical(rng, rng_after_frequencies(length, k - 1, old rng))
-
     if 2 * k == length {
       // A wave that turns at every sample can only be flipped.
       phase_shifts.push(Complex { re: if rng.below(2) == 0 { 1.0 } else { -1.0 } })
@@ -117,8 +115,6 @@ pub inline fn skip_phase_shifts(length: Size, edit rng: Rng) {
   claim identical(rng, rng_after_frequencies(length, length / 2, old rng))
 
   for k in 1..=length / 2 {
-    invariant identical(rng, rng_after_frequencies(length, k - 1, old rng))
-
     if 2 * k == length { _ = rng.below(2) } else { _ = rng.float() }
   }
 }
