@@ -2,7 +2,7 @@
 // before `:sequence(0)` and `:drift` were added.
 
 import random
-import surrogates { Change, Keep, Series }
+import surrogates { Change, Keep, Lags, Series }
 import ./samples { stand_ins }
 
 const values: List<F64> = [3.0, 1.0, 4.0, 7.0, 5.0, 9.0, 2.0, 6.0]
@@ -38,4 +38,21 @@ test "a seed gives the phases that it always has" {
     4.037405662,
   ]
   for at, x in last_channel(:rhythms) { expect x.is_near(recorded[at], 1e-9) }
+}
+
+// These were recorded later, from the first version that could stop early.
+test "a stopped test gives the p that it always has, and leaves the same random numbers" {
+  (keep, p, next) = each(
+    (Keep.sequence(0), 6.0 / 7.0, 608_424),
+    (Keep.cycles([0, 1, 3, 6, 8]), 6.0 / 7.0, 821_937),
+    (Keep.seasons(1), 1.0, 684_518),
+    (Keep.rhythms, 1.0, 553_116),
+    (Keep.values_and_rhythms(20), 1.0, 553_116),
+  )
+
+  var rng = random.new(2027)
+  series = Series.new([values, values.reversed(), values], linked: [[0, 1]])
+  lags = Lags { lowest: -1, highest: 1 }
+  findings = surrogates.test_pairs(series, [(1, 2)], lags, keep, 99, edit rng, enough: 5)
+  expect findings.relations[0].p == p and rng.below(1_000_000) == next
 }
