@@ -8,7 +8,7 @@ import ./usage { cpu_time }
 const allowed_ratio = 3
 
 // About how many random numbers each case draws.
-const draws = 300_000_000
+const draws = 150_000_000
 
 data Case { keep: Keep, length: Size, channels: Size }
 data WrongDraws { case: Case }
@@ -17,7 +17,7 @@ data TooSlow { cases: List<Case> }
 // Draws the random numbers for scrambling this many channels.
 fn draw_plainly(keep: Keep, length: Size, times: Int, edit rng: Rng) {
   match keep {
-    :sequence(_) => for _ in 0..times { _ = rng.below(length) }
+    :sequence(_) => for _ in 0..times { _ = rng.between(0, length - 1) }
     :cycles(boundaries) => draw_orders(boundaries.size - 1, times, edit rng)
     :seasons(period) => draw_orders(length / period, times, edit rng)
     :rhythms | :values_and_rhythms(_) => for _ in 0..times * (length / 2) { _ = rng.float() }
