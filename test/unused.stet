@@ -7,8 +7,9 @@ import ./usage { cpu_time }
 
 const allowed_ratio = 3
 
-// About how many random numbers each case draws.
-const draws = 150_000_000
+// A machine's speed drifts, so the test and the plain loop take turns.
+const turns = 3
+const draws_per_turn = 50_000_000
 
 data Case { keep: Keep, length: Size, channels: Size }
 data WrongDraws { case: Case }
@@ -49,14 +50,17 @@ fn timed_test(case: Case, count: Int, edit rng: Rng) -> Duration {
 }
 
 fn is_quick(case: Case) -> Bool {
-  count = draws / (case.channels * draws_per_channel(case.keep, case.length))
+  count = draws_per_turn / (case.channels * draws_per_channel(case.keep, case.length))
   var single = random.new(1), testing = random.new(1), plain = random.new(1)
-  just_one = timed_test(case, 1, edit single)
-  stopping = timed_test(case, count, edit testing)
+  var just_one = 0s, stopping = 0s, drawing = 0s
+  for _ in 0..turns {
+    just_one += timed_test(case, 1, edit single)
+    stopping += timed_test(case, count, edit testing)
 
-  start = cpu_time()
-  draw_plainly(case.keep, case.length, count * case.channels, edit plain)
-  drawing = cpu_time() - start
+    start = cpu_time()
+    draw_plainly(case.keep, case.length, count * case.channels, edit plain)
+    drawing += cpu_time() - start
+  }
 
   Console.print("{case}: {stopping}, against {just_one} for one and {drawing} for the numbers")
   if testing.next() != plain.next() { fail WrongDraws { case } }
