@@ -6,6 +6,7 @@ import ./samples { every_keep, wandering }
 
 const same_time = Lags { lowest: 0, highest: 0 }
 const nearby = Lags { lowest: -5, highest: 5 }
+const tenths: List<F64> = [0.1, 0.2, 0.4, 0.9, 0.3, 0.7, 0.5, 0.8]
 
 fn used(findings: Findings) -> List<Int> {
   findings.relations.map(found => found.surrogate_scores.size)
@@ -51,7 +52,6 @@ test "an enough below 1 is refused, after the count and before the lags" {
 }
 
 fn short_series() -> Series {
-  tenths: List<F64> = [0.1, 0.2, 0.4, 0.9, 0.3, 0.7, 0.5, 0.8]
   Series.new([
     tenths,
     tenths,
@@ -114,4 +114,29 @@ fn verdicts(findings: Findings) -> List<(Bool, Bool)> {
 test "an enough of (1 + count) / 20 never changes which pairs reach 0.05" (seed: Int) {
   (count, enough) = each((19, 1), (59, 3), (70, 4))
   expect verdicts(test_echoes(count, enough, seed)) == verdicts(test_echoes(count, none, seed))
+}
+
+test "a smaller enough can lose a relation" {
+  (enough, size, p) = each<(Int?, Int, F64)>((none, 99, 0.05), (5, 99, 0.05), (1, 5, 1.0 / 3.0))
+  series = Series.new([tenths, [2.0, 3.0, 1.0, 8.0, 4.0, 6.0, 5.0, 7.0]])
+  var rng = random.new(12)
+  found = test_pairs(series, [(0, 1)], same_time, :seasons(1), 99, edit rng, enough).relations[0]
+  expect found.correlation.is_near(0.8748, 1e-4)
+  expect found.surrogate_scores.size == size and found.p == p
+  for at, score in found.surrogate_scores {
+    expect (score >= found.correlation - 1e-9) == [5, 7, 32, 79].has(at + 1)
+  }
+}
+
+test "with two samples, every surrogate ties, so p is 1 wherever the pair stops" {
+  keep = each(Keep.sequence(0), :cycles([0, 1, 2]), :seasons(1), :rhythms, :values_and_rhythms(5))
+  (enough, size) = each<(Int?, Int)>((none, 9), (2, 2))
+  series = Series.new([[0.0, 1.0], [1.0, 0.0]])
+  lags = Lags { lowest: -1, highest: 1 }
+  var rng = random.new(1)
+  findings = test_pairs(series, [(0, 1)], lags, keep, 9, edit rng, enough)
+  found = findings.relations[0]
+  expect found.lag == 0 and found.correlation == -1.0 and found.p == 1.0
+  expect found.surrogate_scores == List.filled(size, 1.0)
+  expect findings.warnings.is_empty()
 }
