@@ -5,6 +5,7 @@
 pub module
 
 import random { Rng }
+import ./core/draws { rng_after_scramblings, scramblings_add_up, skip_surrogates }
 import ./core/ends
 import ./core/group { Group, Scrambled, is_kept, is_measured, share_phase_shifts }
 import ./core/iteration
@@ -15,7 +16,6 @@ import ./core/patterns
 import ./core/quality
 import ./core/real_fourier { RealFourier }
 import ./core/series as checked
-import ./core/skipping { groups_add_up, rng_after_groups, skip_groups }
 import ./core/tally as tallying { Tally, add_scores, stop_in_time }
 
 pub type Series = checked.Series
@@ -105,6 +105,7 @@ pub fn make(series: Series, keep: Keep, count: Size, edit rng: Rng) -> Batch fai
     }
 
     surrogates.push(make_one(series, groups, keep, edit rng))
+    proof scramblings_add_up(keep, series.length, old rng, made * groups.size, groups.size)
   }
 
   Batch { surrogates, warnings: bad_joins(series) }
@@ -208,6 +209,7 @@ pub fn test_pairs(
     decreases count - made
 
     surrogate = make_one(series, groups, keep, edit rng)
+    proof scramblings_add_up(keep, series.length, old rng, made * groups.size, groups.size)
     add_scores(edit tallies, surrogate.values(), lags)
     for at, channel in surrogate.channels {
       qualities[at] = quality.including(qualities[at], channel.mismatch, channel.change)
@@ -217,8 +219,14 @@ pub fn test_pairs(
   }
 
   // What the caller draws next mustn't depend on when her pairs stopped.
-  skip(series, keep, count - made, edit rng)
-  proof counts_add_up(series, keep, old rng, made, count - made)
+  skip_surrogates(series, keep, count - made, edit rng)
+  proof scramblings_add_up(
+    keep,
+    series.length,
+    old rng,
+    made * groups.size,
+    (count - made) * groups.size,
+  )
 
   Findings { relations: relations(tallies), qualities, warnings: bad_joins(series) }
 }
@@ -251,7 +259,7 @@ fn make_one(series: Series, groups: [Group], keep: Keep, edit rng: Rng) -> Surro
   claim if succeeds { result.is_measured_against(series) }
   claim if succeeds { result.keeps_links(series, keep) }
   claim if succeeds {
-    identical(rng, rng_after_groups(keep, series.length, old rng, groups.size))
+    identical(rng, rng_after_scramblings(keep, series.length, old rng, groups.size))
   }
 
   claim before Rng.between(_, low, high) {
@@ -261,7 +269,7 @@ fn make_one(series: Series, groups: [Group], keep: Keep, edit rng: Rng) -> Surro
   var parts = List<Scrambled>()
   for at, linked in groups {
     invariant parts.size == at
-    invariant identical(rng, rng_after_groups(keep, series.length, old rng, at))
+    invariant identical(rng, rng_after_scramblings(keep, series.length, old rng, at))
     invariant every done, part in parts {
       share_phase_shifts(keep, groups[done].channels, part.channels)
     }
@@ -283,25 +291,6 @@ fn make_one(series: Series, groups: [Group], keep: Keep, edit rng: Rng) -> Surro
   }
 
   surrogate
-}
-
-// Leaves the random numbers where making `count` surrogates would, if none overflowed.
-fn skip(series: Series, keep: Keep, count: Int, edit rng: Rng) {
-  proved require count >= 0 and keep.fits(series.length)
-
-  claim identical(rng, rng_after(series, keep, old rng, count))
-  claim never allocates
-
-  // The groups all draw alike, so they needn't take turns.
-  for done in 0..series.groups.size {
-    // Only how many groups have been skipped matters, and not which.
-    invariant identical(rng, rng_after_groups(keep, series.length, old rng, count * done))
-
-    skip_groups(keep, series.length, count, edit rng)
-    proof groups_add_up(keep, series.length, old rng, count * done, count)
-  }
-
-  proof draws_by_groups(series, keep, old rng, count)
 }
 
 fn channel_of(part: Scrambled, member: Size) -> Channel {
@@ -350,7 +339,7 @@ spec fn Surrogate.values_of(self, members: [Int]) -> [List<F64>] {
 }
 
 // Only claims call this. It returns the next surrogate, or one with no channels if that fails.
-fn draw(series: Series, keep: Keep, before: Rng) -> Surrogate {
+fn next_surrogate(series: Series, keep: Keep, before: Rng) -> Surrogate {
   var rng = before
   {
     keep.check(series.length)
@@ -362,41 +351,11 @@ fn draw(series: Series, keep: Keep, before: Rng) -> Surrogate {
 
 // The random numbers that are left once `count` surrogates have been made or skipped.
 pub spec fn rng_after(series: Series, keep: Keep, start: Rng, count: Int) -> Rng {
-  if count <= 0 {
-    start
-  } else {
-    before = rng_after(series, keep, start, count - 1)
-    rng_after_groups(keep, series.length, before, series.groups.size)
-  }
-}
-
-proof fn counts_add_up(series: Series, keep: Keep, start: Rng, first: Int, more: Int) {
-  require first >= 0, more >= 0
-
-  claim identical(
-    rng_after(series, keep, rng_after(series, keep, start, first), more),
-    rng_after(series, keep, start, first + more),
-  )
-
-  if more > 0 { counts_add_up(series, keep, start, first, more - 1) }
-}
-
-proof fn draws_by_groups(series: Series, keep: Keep, start: Rng, count: Int) {
-  require count >= 0
-
-  claim identical(
-    rng_after(series, keep, start, count),
-    rng_after_groups(keep, series.length, start, count * series.groups.size),
-  )
-
-  if count > 0 {
-    draws_by_groups(series, keep, start, count - 1)
-    groups_add_up(keep, series.length, start, (count - 1) * series.groups.size, series.groups.size)
-  }
+  rng_after_scramblings(keep, series.length, start, count * series.groups.size)
 }
 
 pub spec fn nth_surrogate(series: Series, keep: Keep, start: Rng, at: Int) -> Surrogate {
-  draw(series, keep, rng_after(series, keep, start, at))
+  next_surrogate(series, keep, rng_after(series, keep, start, at))
 }
 
 // Each surrogate in turn has had its own two channels scored, just as the data's are.

@@ -65,7 +65,7 @@ test "skipping surrogates draws the same random numbers as making them" (seed: I
   for keep in each_keep() + [Keep.seasons(3), :cycles([1, 2, 5, 9]), :sequence(values.size / 2)] {
     var making = random.new(seed), skipping = random.new(seed)
     _ = make(series, keep, count, edit making)
-    skip(series, keep, count, edit skipping)
+    skip_surrogates(series, keep, count, edit skipping)
     expect skipping.next() == making.next()
   }
 }

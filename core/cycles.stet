@@ -21,32 +21,6 @@ pub fn random_order(cycle_count: Size, edit rng: Rng) -> List<Int> {
   order
 }
 
-// Draws what `random_order` would. A shuffle keeps picking from the cycles that are left.
-pub inline fn skip_order(cycle_count: Size, edit rng: Rng) {
-  spec fits_in_a_list = cycle_count <= 1 << 48
-
-  claim if fits_in_a_list { identical(rng, rng_after_shuffle(cycle_count, old rng)) }
-
-  var left = cycle_count
-  while left > 1 {
-    invariant if fits_in_a_list {
-      identical(rng_after_shuffle(left, rng), rng_after_shuffle(cycle_count, old rng))
-    }
-
-    decreases left
-
-    _ = rng.below(left)
-    left -= 1
-  }
-}
-
-// Only claims call this.
-fn rng_after_shuffle(size: Size, before: Rng) -> Rng {
-  var rng = before, items = List.filled(size, 0)
-  rng.shuffle(edit items)
-  rng
-}
-
 pub fn reordered(values: [F64], boundaries: [Int], order: [Int]) -> List<F64> {
   proved require are_boundaries(boundaries, values.size)
   proved require is_permutation(order, range_list(0, boundaries.size - 1))

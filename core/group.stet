@@ -3,12 +3,12 @@
 import random { Rng }
 import ./complex { Complex }
 import ./cycles
+import ./draws { rng_after_scrambling }
 import ./iteration { Iteration, best_match }
 import ./keep { BadKeep, Keep }
 import ./real_fourier { RealFourier }
 import ./rhythms { Rhythms, is_rephased, random_phase_shifts }
 import ./shifts
-import ./skipping { rng_after_group }
 
 // What was done to a channel.
 pub type Change =
@@ -48,7 +48,7 @@ pub fn Group.scrambled(self, keep: Keep, edit rng: Rng) -> Scrambled {
   proved require keep.fits(@length)
 
   claim succeeds or (keep is :rhythms and fails BadKeep.values_too_large)
-  claim identical(rng, rng_after_group(keep, @length, old rng))
+  claim identical(rng, rng_after_scrambling(keep, @length, old rng))
   claim if succeeds { result.is_made_from(@channels, keep) }
   claim if succeeds { share_phase_shifts(keep, @channels, result.channels) }
   claim if succeeds {

@@ -4,6 +4,7 @@
 
 import random { Rng }
 import ./complex { Complex }
+import ./draws { rng_after_frequencies }
 import ./real_fourier { RealFourier }
 import ./scale { Scale }
 
@@ -108,28 +109,6 @@ pub fn random_phase_shifts(length: Size, edit rng: Rng) -> List<Complex> {
   }
 
   phase_shifts
-}
-
-// Draws what `random_phase_shifts` would.
-pub inline fn skip_phase_shifts(length: Size, edit rng: Rng) {
-  claim identical(rng, rng_after_frequencies(length, length / 2, old rng))
-
-  for k in 1..=length / 2 {
-    if 2 * k == length { _ = rng.below(2) } else { _ = rng.float() }
-  }
-}
-
-// Only claims call this.
-fn rng_after_frequency(length: Size, k: Int, before: Rng) -> Rng {
-  var rng = before
-  if 2 * k == length { _ = rng.below(2) } else { _ = rng.float() }
-  rng
-}
-
-// The random numbers that are left once the frequencies up to `k` have their phase shifts.
-pub spec fn rng_after_frequencies(length: Size, k: Int, start: Rng) -> Rng {
-  if not (1 <= k <= length / 2) { return start }
-  rng_after_frequency(length, k, rng_after_frequencies(length, k - 1, start))
 }
 
 // Returns one channel with its phases shifted, in its own units.
