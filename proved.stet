@@ -31,10 +31,14 @@ pub fn in_two_lists(
   others = test_pairs(series, other_pairs, lags, keep, count, edit other_rng, enough)
   (found, other) = (findings.relations[at], others.relations[other_at])
   prove found.surrogate_scores.size == other.surrogate_scores.size by {
-    if enough is some(number) {
-      observed = peak_of(series.channels, pairs[at], lags)
-      stop_together(found.surrogate_scores, other.surrogate_scores, observed, count, number)
-    }
+    observed = peak_of(series.channels, pairs[at], lags)
+    stop_together(
+      found.surrogate_scores,
+      other.surrogate_scores,
+      observed,
+      count,
+      enough else count,
+    )
   }
 
   (found, other)

@@ -123,9 +123,7 @@ pub fn test_pairs(
   edit rng: Rng,
   enough: Int? = none,
 ) -> Findings fails BadTest | BadKeep uses nothing {
-  spec is_allowed = can_test(series, pairs, lags, count, enough else count)
-    and keep.fits(series.length)
-    and if keep is :sequence(min_shift) { min_shift == 0 }
+  spec is_allowed = can_test(series, pairs, lags, keep, count, enough)
 
   claim if is_allowed {
     succeeds or (keep is :rhythms and fails BadKeep.values_too_large)
@@ -157,9 +155,10 @@ pub fn test_pairs(
     every found in result.relations { found.surrogate_scores.size == count }
   }
 
-  claim if succeeds and enough is some(number) {
+  claim if succeeds {
     every at, found in result.relations {
-      stop_in_time(found.surrogate_scores, peak_of(series.channels, pairs[at], lags), count, number)
+      observed = peak_of(series.channels, pairs[at], lags)
+      stop_in_time(found.surrogate_scores, observed, count, enough else count)
     }
   }
 
@@ -171,19 +170,16 @@ pub fn test_pairs(
   claim if succeeds { result.compares_with_data(series, pairs, lags) }
   claim if succeeds { are_warnings_for(result.warnings, series.channels) }
 
-  // No pair can have `count` surrogates do as well before it has used them all.
-  stop_at = enough else count
-  check_test(series, pairs, lags, count, stop_at)
-  keep.check(series.length)
-
-  // With some shifts left out, the surrogates try too few timings, and noise can beat them all.
-  if keep is :sequence(min_shift) and min_shift > 0 { fail BadTest.min_shift_above_zero }
+  check_test(series, pairs, lags, keep, count, enough)
 
   groups = groups_of(series)
   observed = peaks(series.channels, pairs, lags)
 
+  // No pair can have `count` surrogates do as well before it has used them all.
+  var tallies =
+    List.filled_by(pairs.size, at => Tally.new(pairs[at], observed[at], enough else count))
+
   // Each surrogate is dropped once it's scored, so only the scores grow with the count.
-  var tallies = List.filled_by(pairs.size, at => Tally.new(pairs[at], observed[at], stop_at))
   var qualities = List.filled(series.channels.size, Quality {})
   var made = 0
   while made < count and not tallies.all(tally => tally.has_enough()) {
@@ -196,7 +192,7 @@ pub fn test_pairs(
     invariant tallies.size == pairs.size and every at, tally in tallies {
       tally.pair == pairs[at]
         and identical(tally.observed, observed[at])
-        and tally.enough == stop_at
+        and tally.enough == (enough else count)
         and are_scores_of(tally.scores, pairs[at], lags, series, keep, old rng)
     }
 

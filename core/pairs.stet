@@ -1,5 +1,6 @@
 // What a test of pairs of channels may ask for, and what it finds.
 
+import ./keep { BadKeep, Keep }
 import ./lags { Lags, Peak }
 import ./p_values { adjusted_p_values, rank_among }
 import ./series { Series }
@@ -46,9 +47,16 @@ pub BadTest is Shown {
   }
 }
 
-pub fn check_test(series: Series, pairs: [(Int, Int)], lags: Lags, count: Int, enough: Int)
-    fails BadTest {
-  claim succeeds == can_test(series, pairs, lags, count, enough)
+// Refuses a test for the first of its faults. After this, only an overflow can refuse it.
+pub fn check_test(
+  series: Series,
+  pairs: [(Int, Int)],
+  lags: Lags,
+  keep: Keep,
+  count: Int,
+  enough: Int?,
+) fails BadTest | BadKeep {
+  claim succeeds == can_test(series, pairs, lags, keep, count, enough)
 
   if pairs.is_empty() { fail :no_pairs }
   for (first, second) in pairs {
@@ -59,11 +67,38 @@ pub fn check_test(series: Series, pairs: [(Int, Int)], lags: Lags, count: Int, e
   }
 
   if count < 1 { fail :count_below_one }
-  if enough < 1 { fail :enough_below_one }
+  if (enough else count) < 1 { fail :enough_below_one }
   if lags.lowest > lags.highest { fail :lags_out_of_order }
 
   half = series.length / 2
   if lags.lowest < -half or lags.highest > half { fail :lag_out_of_range }
+
+  keep.check(series.length)
+
+  // With some shifts left out, the surrogates try too few timings, and noise can beat them all.
+  if keep is :sequence(min_shift) and min_shift > 0 { fail :min_shift_above_zero }
+}
+
+pub spec fn can_test(
+  series: Series,
+  pairs: [(Int, Int)],
+  lags: Lags,
+  keep: Keep,
+  count: Int,
+  enough: Int?,
+) -> Bool {
+  pairs.size >= 1
+    and count >= 1
+    and (enough else count) >= 1
+    and -series.length <= 2 * lags.lowest <= 2 * lags.highest <= series.length
+    and keep.fits(series.length)
+    and (if keep is :sequence(min_shift) { min_shift == 0 })
+    and every (first, second) in pairs {
+      0 <= first < series.channels.size
+        and 0 <= second < series.channels.size
+        and first != second
+        and not series.are_linked(first, second)
+    }
 }
 
 pub fn relations(take tallies: List<Tally>) -> List<Relation> {
@@ -97,23 +132,4 @@ pub spec fn reports(found: Relation, peak: Peak) -> Bool {
   found.lag == peak.lag
     and identical(found.correlation, peak.correlation)
     and identical(found.p, F64(1 + as_good) / F64(1 + found.surrogate_scores.size))
-}
-
-pub spec fn can_test(
-  series: Series,
-  pairs: [(Int, Int)],
-  lags: Lags,
-  count: Int,
-  enough: Int,
-) -> Bool {
-  pairs.size >= 1
-    and count >= 1
-    and enough >= 1
-    and -series.length <= 2 * lags.lowest <= 2 * lags.highest <= series.length
-    and every (first, second) in pairs {
-      0 <= first < series.channels.size
-        and 0 <= second < series.channels.size
-        and first != second
-        and not series.are_linked(first, second)
-    }
 }
