@@ -1,45 +1,38 @@
-// Turns scores into p-values. Those are fractions, which are worked out in whole numbers and
-// rounded once. In floats, 3 times 0.05 would be over 0.15.
+// A p-value is a fraction, which is worked out in whole numbers and rounded once. In floats, 3
+// times 0.05 would be over 0.15.
 
-import ./lags { beats_or_ties }
+pub data PValue { numerator: Size, denominator: Size }
 
-// The data's place among itself and its surrogates, counted from 1 for the best.
-pub data Rank { place: Size, out_of: Size }
-
-// The data loses any tie.
-pub fn rank_among(score: F64, surrogate_scores: [F64]) -> Rank {
-  claim 1 <= result.place <= result.out_of and result.out_of == 1 + surrogate_scores.size
-
-  as_good = surrogate_scores.count(other => beats_or_ties(other, score))
-  Rank { place: 1 + as_good, out_of: 1 + surrogate_scores.size }
-}
-
-pub fn Rank.p(self) -> F64 { F64(@place) / F64(@out_of) }
+pub fn PValue.rounded(self) -> F64 { F64(@numerator) / F64(@denominator) }
 
 // Returns p times the factor, or 1 if that's less.
-fn Rank.p_times(self, factor: Int) -> F64 { F64(min(@place * factor, @out_of)) / F64(@out_of) }
+fn PValue.times(self, factor: Int) -> F64 {
+  F64(min(@numerator * factor, @denominator)) / F64(@denominator)
+}
 
-fn has_lower_p(a: Rank, b: Rank) -> Bool { i128(a.place) * b.out_of < i128(b.place) * a.out_of }
+fn PValue.is_below(self, other: PValue) -> Bool {
+  i128(@numerator) * other.denominator < i128(other.numerator) * @denominator
+}
 
-// Holm's rule, which allows for making several tests. The results are in the ranks' order.
-pub fn adjusted_p_values(ranks: [Rank]) -> List<F64> {
-  proved require every rank in ranks { 1 <= rank.place <= rank.out_of }
+// Holm's rule, which allows for making several tests. The results are in the same order.
+pub fn adjusted_p_values(p_values: [PValue]) -> List<F64> {
+  proved require every p in p_values { 1 <= p.numerator <= p.denominator }
 
-  claim result.size == ranks.size
-  claim every at, rank in ranks { 0.0 < rank.p() <= result[at] <= 1.0 }
+  claim result.size == p_values.size
+  claim every at, p in p_values { 0.0 < p.rounded() <= result[at] <= 1.0 }
 
-  var upward = List.filled_by(ranks.size, at => at)
-  upward.sort_with((a, b) => has_lower_p(ranks[a], ranks[b]))
+  var upward = List.filled_by(p_values.size, at => at)
+  upward.sort_with((a, b) => p_values[a].is_below(p_values[b]))
 
-  prove every rank in ranks { 0.0 < rank.p() <= 1.0 } by { p_values_are_in_order(rank, 1) }
+  prove every p in p_values { 0.0 < p.rounded() <= 1.0 } by { p_values_are_in_order(p, 1) }
 
   // Rounding never swaps two fractions, so it can come before taking the largest.
-  var adjusted = ranks.map(rank => rank.p()), largest = 0.0
+  var adjusted = p_values.map(p => p.rounded()), largest = 0.0
   for done, at in upward {
-    invariant 0.0 <= largest <= 1.0 and adjusted.size == ranks.size
+    invariant 0.0 <= largest <= 1.0 and adjusted.size == p_values.size
 
-    proof p_values_are_in_order(ranks[at], ranks.size - done)
-    largest = max(largest, ranks[at].p_times(ranks.size - done))
+    proof p_values_are_in_order(p_values[at], p_values.size - done)
+    largest = max(largest, p_values[at].times(p_values.size - done))
     adjusted[at] = largest
   }
 
@@ -47,8 +40,8 @@ pub fn adjusted_p_values(ranks: [Rank]) -> List<F64> {
 }
 
 // Rounding can't make a p of 0 or over 1, or put it above a multiple of itself.
-proof fn p_values_are_in_order(rank: Rank, factor: Int) {
-  require 1 <= rank.place <= rank.out_of, factor >= 1
+proof fn p_values_are_in_order(p: PValue, factor: Int) {
+  require 1 <= p.numerator <= p.denominator, factor >= 1
 
-  claim 0.0 < rank.p() <= rank.p_times(factor) <= 1.0
+  claim 0.0 < p.rounded() <= p.times(factor) <= 1.0
 }

@@ -2,7 +2,7 @@
 
 import ./keep { BadKeep, Keep }
 import ./lags { Lags, Peak }
-import ./p_values { adjusted_p_values, rank_among }
+import ./p_values { adjusted_p_values }
 import ./series { Series }
 import ./tally { Tally, count_as_good }
 
@@ -108,15 +108,15 @@ pub fn relations(take tallies: List<Tally>) -> List<Relation> {
 
   claim every found in result { 0.0 < found.p <= found.adjusted_p <= 1.0 }
 
-  ranks = tallies.map(tally => rank_among(tally.observed.score, tally.scores))
-  adjusted = adjusted_p_values(ranks)
+  unadjusted = tallies.map(tally => tally.p_value())
+  adjusted = adjusted_p_values(unadjusted)
 
   var found = List<Relation>()
   for at, tally in take tallies {
     found.push(Relation {
       lag: tally.observed.lag,
       correlation: tally.observed.correlation,
-      p: ranks[at].p(),
+      p: unadjusted[at].rounded(),
       adjusted_p: adjusted[at],
       surrogate_scores: tally.scores,
     })

@@ -1,6 +1,7 @@
 // Collects one pair's surrogate scores, until enough of them have done as well as the data.
 
 import ./lags { Lags, Peak, beats_or_ties, peak_of, standard_peak, standardized }
+import ./p_values { PValue }
 
 pub type Tally {
   pub readonly pair: (Int, Int),
@@ -20,6 +21,13 @@ pub fn Tally.new(pair: (Int, Int), observed: Peak, enough: Int) -> Tally {
 }
 
 pub fn Tally.has_enough(self) -> Bool { @as_good == @enough }
+
+// The data counts as one of the surrogates that did as well.
+pub fn Tally.p_value(self) -> PValue {
+  claim 1 <= result.numerator <= result.denominator and result.denominator == 1 + @scores.size
+
+  PValue { numerator: 1 + @as_good, denominator: 1 + @scores.size }
+}
 
 // Scores one surrogate's channels, for each pair that hasn't had enough.
 pub fn add_scores(edit tallies: [Tally], channels: [List<F64>], lags: Lags) {
