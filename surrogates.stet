@@ -206,11 +206,11 @@ pub fn test_pairs(
 
     surrogate = make_one(series, groups, keep, edit rng)
     proof scramblings_add_up(keep, series.length, old rng, made * groups.size, groups.size)
-    add_scores(edit tallies, surrogate.values(), lags)
     for at, channel in surrogate.channels {
       qualities[at] = quality.including(qualities[at], channel.mismatch, channel.change)
     }
 
+    add_scores(edit tallies, surrogate.into_values(), lags)
     made += 1
   }
 
@@ -293,6 +293,13 @@ fn channel_of(part: Scrambled, member: Size) -> Channel {
   Channel { values: part.channels[member], mismatch: part.mismatch, change: part.change }
 }
 
+fn Surrogate.into_values(take self) -> List<List<F64>> {
+  claim identical(result, (old self).values())
+
+  List.filled_by(@channels.size, at => replace(edit @channels[at].values, []))
+}
+
+// Only claims call this.
 fn Surrogate.values(self) -> List<List<F64>> { @channels.map(channel => channel.values) }
 
 // Each channel keeps what was asked, and linked channels were changed in the same way.

@@ -25,24 +25,20 @@ pub fn peaks(channels: [List<F64>], pairs: [(Int, Int)], lags: Lags) -> List<Pea
   claim every at, pair in pairs { identical(result[at], peak_of(channels, pair, lags)) }
 
   standard = channels.map(values => standardized(values))
-  pairs.map(pair => standard_peak(standard, pair, lags))
-}
-
-// Returns one pair's peak, from channels that are already standardized.
-pub fn standard_peak(standard: [List<F64>], pair: (Int, Int), lags: Lags) -> Peak {
-  peak(correlations(standard[pair.0], standard[pair.1], lags), lags.lowest)
+  pairs.map(pair => peak(correlations(standard[pair.0], standard[pair.1], lags), lags.lowest))
 }
 
 pub fn beats_or_ties(figure: F64, score: F64) -> Bool { figure >= score - tie_margin }
 
-pub fn standardized(values: [F64]) -> List<F64> { Scale.of(values).standardized(values) }
+fn standardized(values: [F64]) -> List<F64> { Scale.of(values).standardized(values) }
 
 // The correlations run upward from the lowest lag. Of the lags that tie, this picks the nearest to
 // 0, and then the positive one.
 fn peak(figures: [F64], lowest_lag: Int) -> Peak {
   score = figures.map(figure => figure.abs()).max() else panic("there's at least one lag")
-  tied =
-    List.filled_by(figures.size, at => at).filter(at => beats_or_ties(figures[at].abs(), score))
+  tied = List
+    .filled_by(figures.size, at => at)
+    .into_filtered(at => beats_or_ties(figures[at].abs(), score))
   best = tied.min_by(at => ((lowest_lag + at).abs(), -at)) else panic("a score ties with itself")
   Peak { score, lag: lowest_lag + best, correlation: figures[best] }
 }

@@ -1,6 +1,6 @@
 // Collects one pair's surrogate scores, until enough of them have done as well as the data.
 
-import ./lags { Lags, Peak, beats_or_ties, peak_of, standard_peak, standardized }
+import ./lags { Lags, Peak, beats_or_ties, peak_of, peaks }
 import ./p_values { PValue }
 
 pub type Tally {
@@ -43,10 +43,20 @@ pub fn add_scores(edit tallies: [Tally], channels: [List<F64>], lags: Lags) {
       }
   }
 
-  standard = channels.map(values => standardized(values))
-  for edit tally in tallies {
-    if not tally.has_enough() { tally.add(standard_peak(standard, tally.pair, lags).score) }
+  found = peaks(channels, unfinished_pairs(tallies), lags)
+  var next = 0
+  for at, edit tally in tallies {
+    invariant next == unfinished_pairs((old tallies)[..at]).size
+
+    if not tally.has_enough() {
+      tally.add(found[next].score)
+      next += 1
+    }
   }
+}
+
+fn unfinished_pairs(tallies: [Tally]) -> List<(Int, Int)> {
+  tallies.filter_map(tally => if tally.has_enough() { none } else { tally.pair })
 }
 
 fn Tally.add(edit self, score: F64) {
