@@ -171,6 +171,31 @@ pub fn test_pairs(
   claim if succeeds { are_warnings_for(result.warnings, series.channels) }
 
   check_test(series, pairs, lags, keep, count, enough)
+  Scored { tallies, qualities, made } =
+    score_surrogates(series, pairs, lags, keep, count, edit rng, enough)
+
+  // What the caller draws next mustn't depend on when her pairs stopped.
+  skip_surrogates(series, keep, count - made, edit rng)
+  spec groups = series.groups.size
+  proof scramblings_add_up(keep, series.length, old rng, made * groups, (count - made) * groups)
+
+  Findings { relations: relations(tallies), qualities, warnings: bad_joins(series) }
+}
+
+// There's a tally for each pair and a quality for each channel, from this many surrogates.
+data Scored { tallies: List<Tally>, qualities: List<Quality>, made: Int }
+
+// Makes and scores surrogates until every pair has enough, or there are `count` of them.
+fn score_surrogates(
+  series: Series,
+  pairs: [(Int, Int)],
+  lags: Lags,
+  keep: Keep,
+  count: Int,
+  edit rng: Rng,
+  enough: Int?,
+) -> Scored {
+  proved require can_test(series, pairs, lags, keep, count, enough)
 
   groups = groups_of(series)
   observed = peaks(series.channels, pairs, lags)
@@ -214,17 +239,7 @@ pub fn test_pairs(
     made += 1
   }
 
-  // What the caller draws next mustn't depend on when her pairs stopped.
-  skip_surrogates(series, keep, count - made, edit rng)
-  proof scramblings_add_up(
-    keep,
-    series.length,
-    old rng,
-    made * groups.size,
-    (count - made) * groups.size,
-  )
-
-  Findings { relations: relations(tallies), qualities, warnings: bad_joins(series) }
+  Scored { tallies, qualities, made }
 }
 
 fn groups_of(series: Series) -> List<Group> {
