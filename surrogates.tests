@@ -2,10 +2,11 @@
 
 import random
 import sim
+import ./tests/inputs { every_keep }
 
-fn each_keep() -> List<Keep> {
-  [:sequence(0), :sequence(1), :cycles([0, 1, 2]), :seasons(1), :rhythms, :values_and_rhythms(20)]
-}
+// These suit even a series of two samples.
+const keeps: List<Keep> =
+  [Keep.sequence(0)] + every_keep(boundaries: [0, 1, 2], period: 1, max_steps: 20)
 
 fn sorted_bits(values: [F64]) -> List<u64> { values.map(x => x.bits()).sorted() }
 
@@ -33,7 +34,7 @@ type Rows = List<[Finite; 3]> where 2 <= it.size <= 50
 
 test "any finite samples give a sound surrogate" (rows: Rows, seed: Int) {
   channels = List.filled_by(3, at => rows.map(row => F64(row[at])))
-  for keep in each_keep() { expect_sound_surrogate(channels, keep, seed) }
+  for keep in keeps { expect_sound_surrogate(channels, keep, seed) }
 }
 
 test "the most extreme samples give a sound surrogate" {
@@ -44,13 +45,13 @@ test "the most extreme samples give a sound surrogate" {
     [1.0, 1e-200, -1.0, 0.0, 1e-160],
   ]
 
-  for keep in each_keep() { expect_sound_surrogate(channels, keep, each(1..=5)) }
+  for keep in keeps { expect_sound_surrogate(channels, keep, each(1..=5)) }
 }
 
 test "the same random numbers give the same surrogates, at once or in parts" (seed: Int) {
   values = List.filled_by(12, t => F64(t * t % 7))
   series = Series.new([values, values.reversed(), values], linked: [[0, 1]])
-  for keep in each_keep() {
+  for keep in keeps {
     var whole = random.new(seed), parts = random.new(seed)
     first = make(series, keep, 1, edit parts).surrogates
     rest = make(series, keep, 2, edit parts).surrogates
@@ -62,7 +63,7 @@ test "skipping surrogates draws the same random numbers as making them" (seed: I
   count = each(0, 1, 3)
   values = List.filled_by(each(11, 12), t => F64(t * t % 7))
   series = Series.new([values, values.reversed(), values], linked: [[2, 0], []])
-  for keep in each_keep() + [Keep.seasons(3), :cycles([1, 2, 5, 9]), :sequence(values.size / 2)] {
+  for keep in keeps + [Keep.seasons(3), :cycles([1, 2, 5, 9]), :sequence(values.size / 2)] {
     var making = random.new(seed), skipping = random.new(seed)
     _ = make(series, keep, count, edit making)
     skip_surrogates(series, keep, count, edit skipping)
@@ -74,7 +75,7 @@ test "a count of 0 takes only the memory that finding the warnings does" (rows: 
   series = Series.new(List.filled_by(3, at => rows.map(row => F64(row[at]))), linked: [[2, 0], []])
   needed = sim.bytes_allocated(() => { _ = bad_joins(series) })
   var rng = random.new(1)
-  for keep in each_keep() {
+  for keep in keeps {
     expect sim.bytes_allocated(() => { _ = make(series, keep, 0, edit rng) }) <= needed
   }
 }

@@ -3,18 +3,13 @@
 
 import random { Rng }
 import surrogates { Keep, Lags, Series }
+import /tests/inputs { skewed_signal }
 import ./usage { cpu_time }
+
+const days = 3653
 
 data TooSlow { count: Int, stopping: Duration, limit: Duration }
 data WrongAnswer { count: Int }
-
-fn daily_record(edit rng: Rng) -> List<F64> {
-  var level = 0.0
-  List.filled_by(3653, _ => {
-    level = 0.9 * level + rng.normal()
-    (level / 4.0).exp()
-  })
-}
 
 fn timed_test(series: Series, count: Int, edit rng: Rng) -> Duration {
   (lags, keep) = (Lags { lowest: -30, highest: 30 }, Keep.values_and_rhythms(1000))
@@ -31,7 +26,7 @@ fn check_time(count: Int, stopping: Duration, limit: Duration) {
 
 fn main() {
   var rng = random.new(1)
-  series = Series.new([daily_record(edit rng), daily_record(edit rng)])
+  series = Series.new([skewed_signal(days, edit rng), skewed_signal(days, edit rng)])
   var small = copy rng, usual = copy rng, huge = copy rng
   just_those = timed_test(series, 17, edit small)
   check_time(999, timed_test(series, 999, edit usual), just_those * 10)

@@ -5,16 +5,14 @@
 import math { pi }
 import random { Rng }
 import surrogates { Lags, Series }
+import /tests/inputs { slow_signal }
 
 data WrongRate { raw: Int, cleaned: Int }
 data WrongSteepRate { in_turn: Int, together: Int }
 
 fn monthly_record(edit rng: Rng) -> List<F64> {
-  var x = 0.0
-  List.filled_by(240, t => {
-    x = 0.7 * x + rng.normal()
-    x + 4.0 * (F64(t) * pi / 6.0).sin() + F64(t) / 40.0
-  })
+  x = slow_signal(240, 0.7, edit rng)
+  List.filled_by(x.size, t => x[t] + 4.0 * (F64(t) * pi / 6.0).sin() + F64(t) / 40.0)
 }
 
 fn steep_record(edit rng: Rng) -> List<F64> {

@@ -3,6 +3,7 @@
 
 import random { Rng }
 import surrogates { Keep, Lags, Series }
+import /tests/inputs { slow_signal }
 
 const readme: [u8] = embed "../README.md"
 
@@ -31,10 +32,11 @@ fn first_method() -> Keep {
 }
 
 fn monthly_record(kind: Kind, edit rng: Rng) -> List<F64> {
-  var x = rng.normal()
-  List.filled_by(240, t => {
-    // This keeps x standard normal.
-    x = kind.memory * x + (1.0 - kind.memory * kind.memory).sqrt() * rng.normal()
+  // These keep every level standard normal.
+  (start, noise_deviation) = (rng.normal(), (1.0 - kind.memory * kind.memory).sqrt())
+  levels = slow_signal(240, kind.memory, edit rng, start, noise_deviation)
+  List.filled_by(levels.size, t => {
+    x = levels[t]
     match kind.shape {
       :bell => x
       :skewed => x.exp()

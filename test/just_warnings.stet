@@ -3,6 +3,7 @@
 
 import random
 import surrogates { Keep, Series }
+import /tests/inputs { every_keep }
 import ./usage { peak_bytes }
 
 const allowed_bytes = 1_000_000_000
@@ -13,13 +14,7 @@ data TooLarge { keep: Keep, bytes: Int }
 fn main() {
   values = List.filled_by(10_000_019, t => F64(if t % 2 == 0 { t + 20_000_000 } else { t }))
   series = Series.of(values)
-  for keep in [
-    Keep.sequence(0),
-    :cycles([0, 9, 99]),
-    :seasons(1),
-    :rhythms,
-    :values_and_rhythms(2),
-  ] {
+  for keep in every_keep(min_shift: 0, boundaries: [0, 9, 99], period: 1, max_steps: 2) {
     var rng = random.new(1), fresh = random.new(1)
     batch = surrogates.make(series, keep, 0, edit rng)
     [warning] = batch.warnings else fail WrongAnswer { keep }

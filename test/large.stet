@@ -3,18 +3,15 @@
 
 import random
 import surrogates { Keep, Lags, Series }
+import /tests/inputs { skewed_signal }
 
 data Wrong { length: Int, method: Int }
 data WrongDrift { length: Int }
 data WrongRelation { length: Int }
 
 fn check(length: Size) {
-  var rng = random.new(length), level = 0.0
-  values = List.filled_by(length, _ => {
-    level = 0.9 * level + rng.normal()
-    (level / 4.0).exp()
-  })
-
+  var rng = random.new(length)
+  values = skewed_signal(length, edit rng)
   series = Series.of(values)
   ascending = values.sorted()
 

@@ -2,6 +2,7 @@
 
 import random
 import surrogates { Series }
+import /tests/inputs { slow_signal }
 
 type Values = plain | skewed | cubed | mostly_zero
 
@@ -32,11 +33,7 @@ fn median(values: [F64]) -> F64 { values.sorted()[values.size / 2] }
 fn medians(linked: Size, values: Values, max_steps: Int) -> (F64, F64) {
   var rng = random.new(5)
   channels = List.filled_by(linked, _ => {
-    var level = 0.0
-    List.filled_by(1024, _ => {
-      level = 0.9 * level + rng.normal()
-      values.at_level(level)
-    })
+    slow_signal(1024, 0.9, edit rng).map(level => values.at_level(level))
   })
 
   series = Series.new(channels, linked: [List.filled_by(linked, channel => channel)])

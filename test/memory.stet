@@ -3,6 +3,7 @@
 
 import random
 import surrogates { Keep, Lags, Series }
+import /tests/inputs { every_keep }
 import ./usage { peak_bytes }
 
 const allowed_growth = 4_000_000
@@ -13,13 +14,7 @@ fn main() {
   var rng = random.new(1)
   series = Series.new(List.filled_by(2, _ => List.filled_by(2048, _ => rng.normal())))
   lags = Lags { lowest: -5, highest: 5 }
-  for keep in [
-    Keep.sequence(0),
-    :cycles([0, 9, 99]),
-    :seasons(1),
-    :rhythms,
-    :values_and_rhythms(2),
-  ] {
+  for keep in every_keep(min_shift: 0, boundaries: [0, 9, 99], period: 1, max_steps: 2) {
     _ = surrogates.test_pairs(series, [(0, 1)], lags, keep, 10, edit rng)
     before = peak_bytes()
     _ = surrogates.test_pairs(series, [(0, 1)], lags, keep, 2048, edit rng)

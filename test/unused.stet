@@ -3,6 +3,7 @@
 
 import random { Rng }
 import surrogates { Keep, Lags, Series }
+import /tests/inputs { every_keep }
 import ./usage { cpu_time }
 
 const allowed_ratio = 3
@@ -69,13 +70,7 @@ fn is_quick(case: Case) -> Bool {
 
 fn main() {
   var cases = List<Case>()
-  for keep in [
-    Keep.sequence(0),
-    :cycles([0, 1, 3]),
-    :seasons(1),
-    :rhythms,
-    :values_and_rhythms(1),
-  ] {
+  for keep in every_keep(min_shift: 0, boundaries: [0, 1, 3], period: 1, max_steps: 1) {
     for (length, channels) in [(4, 2), (25, 10_000), (1 << 20, 2)] {
       case = Case { keep, length, channels }
       if not is_quick(case) { cases.push(case) }

@@ -2,8 +2,9 @@
 
 import random
 import surrogates { Channel, Iterations, Keep, Lags, Quality, Series, make, test_pairs }
+import ./inputs { every_keep }
 import ./model
-import ./samples { every_keep, expect_near, ramp, skewed, steps_of, wandering }
+import ./samples { expect_near, ramp, skewed, steps_of, wandering }
 
 const count = 7
 
@@ -93,13 +94,7 @@ test "so does a test of many pairs that are full of ties" (rows: Rows, seed: Int
   var rng = random.new(seed)
   lowest = rng.between(-(rows.size / 2), rows.size / 2)
   lags = Lags { lowest, highest: rng.between(lowest, rows.size / 2) }
-  for keep in [
-    Keep.sequence(0),
-    :cycles([0, 1, 2]),
-    :seasons(1),
-    :rhythms,
-    :values_and_rhythms(2),
-  ] {
+  for keep in every_keep(min_shift: 0, boundaries: [0, 1, 2], period: 1, max_steps: 2) {
     pairs = [(0, 1), (2, 3), (1, 2), (1, 0), (0, 1)]
     expect_as_by_hand(series, pairs, lags, keep, seed)
     expect_as_by_hand(series, pairs, lags, keep, seed, enough: rng.between(1, count + 1))

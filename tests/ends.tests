@@ -1,8 +1,9 @@
 import math { pi, tau }
 import random
 import surrogates { BadJoin, Keep, Series }
+import ./inputs { every_keep }
 import ./model
-import ./samples { every_keep, ramp, wandering }
+import ./samples { ramp, wandering }
 
 fn warnings(channels: [List<F64>], keep: Keep = :rhythms) -> List<BadJoin> {
   var rng = random.new(1)

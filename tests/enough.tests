@@ -2,7 +2,8 @@
 
 import random
 import surrogates { Findings, Keep, Lags, Series, make, test_pairs }
-import ./samples { every_keep, wandering }
+import ./inputs { every_keep }
+import ./samples { wandering }
 
 const same_time = Lags { lowest: 0, highest: 0 }
 const nearby = Lags { lowest: -5, highest: 5 }
@@ -129,7 +130,7 @@ test "a smaller enough can lose a relation" {
 }
 
 test "with two samples, every surrogate ties, so p is 1 wherever the pair stops" {
-  keep = each(Keep.sequence(0), :cycles([0, 1, 2]), :seasons(1), :rhythms, :values_and_rhythms(5))
+  keep = each(every_keep(min_shift: 0, boundaries: [0, 1, 2], period: 1, max_steps: 5))
   (enough, size) = each<(Int?, Int)>((none, 9), (2, 2))
   series = Series.new([[0.0, 1.0], [1.0, 0.0]])
   lags = Lags { lowest: -1, highest: 1 }

@@ -2,8 +2,9 @@
 
 import random
 import surrogates { Channel, Keep, Series }
+import ./inputs { every_keep }
 import ./model
-import ./samples { every_keep, ramp, six_channels, steps_of, wandering }
+import ./samples { ramp, six_channels, steps_of, wandering }
 
 test "copies of a channel stay alike just where they're linked, whatever is kept" {
   keep = each(every_keep())

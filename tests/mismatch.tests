@@ -1,7 +1,8 @@
 import random
 import surrogates { Series }
+import ./inputs { every_keep }
 import ./model
-import ./samples { every_keep, linked_stand_in, six_channels, stand_ins, wandering }
+import ./samples { linked_stand_in, six_channels, stand_ins, wandering }
 
 test "a circular shift has the original's rhythms" {
   channels = [wandering(47, 1), wandering(47, 2)]

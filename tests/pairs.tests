@@ -2,7 +2,8 @@
 
 import random
 import surrogates { BadTest, Keep, Lags, Relation, Series, make, test_pairs }
-import ./samples { every_keep, wandering }
+import ./inputs { every_keep }
+import ./samples { wandering }
 
 const same_time = Lags { lowest: 0, highest: 0 }
 const rising: List<F64> = [0.1, 0.2, 0.4, 0.9]

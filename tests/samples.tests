@@ -2,6 +2,7 @@
 
 import random
 import surrogates { Channel, Iteration, Keep, Series }
+import ./inputs { skewed_signal, slow_signal }
 
 // Each value is its own position, so it shows where it came from.
 pub fn ramp(length: Size) -> List<F64> { List.filled_by(length, at => F64(at)) }
@@ -25,29 +26,14 @@ pub fn steps_of(channel: Channel) -> Iteration {
   steps
 }
 
-// One request of each kind, for a series of at least 30 samples. A test of pairs needs a least
-// shift of 0.
-pub fn every_keep(min_shift: Int = 1) -> List<Keep> {
-  [
-    :sequence(min_shift),
-    :cycles([0, 3, 7, 12, 18, 25, 30]),
-    :seasons(3),
-    :rhythms,
-    :values_and_rhythms(5),
-  ]
-}
-
-// A signal that changes slowly, since each sample keeps most of the one before.
 pub fn wandering(length: Size, seed: Int) -> List<F64> {
-  var rng = random.new(seed), level = 0.0
-  List.filled_by(length, _ => {
-    level = 0.9 * level + rng.normal()
-    level
-  })
+  var rng = random.new(seed)
+  slow_signal(length, 0.9, edit rng)
 }
 
 pub fn skewed(length: Size, seed: Int) -> List<F64> {
-  wandering(length, seed).map(x => (x / 4.0).exp())
+  var rng = random.new(seed)
+  skewed_signal(length, edit rng)
 }
 
 // Unrelated channels, each in units of its own.
