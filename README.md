@@ -295,7 +295,7 @@ Only tested, mostly against slow textbook definitions:
 - The Fourier transform, that `:rhythms` keeps the rhythms, and the formulas for the mismatch, the
   likeness, a jump, a bend and a drift.
 - A test's worst mismatches, highest likenesses and counts of endings, and that its memory doesn't
-  grow with the count (test/memory.stet).
+  grow with the count (test/peak_memory.stet).
 - That an enough of (1 + count) / 20 doesn't change which pairs reach 0.05.
 - That unrelated records seldom look related without their trend and seasons. That's tested just at
   lags -6 to 6: with the first example's method on six shapes of record (test/first_example.stet), and

@@ -88,7 +88,7 @@ test "only the iterations that ran out of steps are counted" {
 type Level = Int where 0 <= it <= 2
 type Rows = List<[Level; 4]> where 2 <= it.size <= 12
 
-test "so does a test of many pairs that are full of ties" (rows: Rows, seed: Int) {
+test "a test of many pairs that are full of ties agrees with a batch" (rows: Rows, seed: Int) {
   channels = List.filled_by(4, at => rows.map(row => F64(row[at])))
   series = Series.new(channels, linked: [[3, 0], []])
   var rng = random.new(seed)

@@ -3,26 +3,12 @@
 import random
 import surrogates { Findings, Keep, Lags, Series, make, test_pairs }
 import ./inputs { every_keep }
-import ./samples { wandering }
+import ./samples { p_values, same_time, test_noise, wandering }
 
-const same_time = Lags { lowest: 0, highest: 0 }
-const nearby = Lags { lowest: -5, highest: 5 }
 const tenths: List<F64> = [0.1, 0.2, 0.4, 0.9, 0.3, 0.7, 0.5, 0.8]
 
 fn used(findings: Findings) -> List<Int> {
   findings.relations.map(found => found.surrogate_scores.size)
-}
-
-fn p_values(findings: Findings) -> List<(F64, F64)> {
-  findings.relations.map(found => (found.p, found.adjusted_p))
-}
-
-// The first pair has a constant channel, and the others are copies of the same noise.
-fn test_noise(keep: Keep, enough: Int?, count: Int = 99, lags: Lags = nearby) -> Findings {
-  var rng = random.new(1)
-  noise = List.filled_by(200, _ => rng.normal())
-  series = Series.new([noise, noise, noise, List.filled(200, 0.1)])
-  test_pairs(series, [(0, 3), (0, 1), (1, 2)], lags, keep, count, edit rng, enough)
 }
 
 test "one pair stops, and the others go on" {

@@ -3,9 +3,8 @@
 import random
 import surrogates { BadTest, Keep, Lags, Relation, Series, make, test_pairs }
 import ./inputs { every_keep }
-import ./samples { wandering }
+import ./samples { p_values, same_time, test_noise, wandering }
 
-const same_time = Lags { lowest: 0, highest: 0 }
 const rising: List<F64> = [0.1, 0.2, 0.4, 0.9]
 const early: List<F64> = [1.0, -1.0, 0.0, 0.0, 0.0, 0.0]
 const late: List<F64> = [0.0, 0.0, -1.0, 1.0, 0.0, 0.0]
@@ -53,21 +52,14 @@ test "copies of four samples line up again in a quarter of their shifts" {
   expect 0.23 < relation(rising, rising, same_time, :sequence(0), 3999).p < 0.27
 }
 
-fn p_values(pairs: [(Int, Int)]) -> List<(F64, F64)> {
-  var rng = random.new(1)
-  noise = List.filled_by(200, _ => rng.normal())
-  series = Series.new([noise, noise, noise, List.filled(200, 0.1)])
-  findings = test_pairs(series, pairs, Lags { lowest: -5, highest: 5 }, :rhythms, 99, edit rng)
-  findings.relations.map(found => (found.p, found.adjusted_p))
-}
-
 test "each pair gets a p and an adjusted p, in the order asked" {
-  expect p_values([(0, 3), (0, 1), (1, 2)]) == [(1.0, 1.0), (0.01, 0.03), (0.01, 0.03)]
+  expect p_values(test_noise(pairs: [(0, 3), (0, 1), (1, 2)]))
+    == [(1.0, 1.0), (0.01, 0.03), (0.01, 0.03)]
 }
 
 test "a repeated or swapped pair counts as another" {
-  expect p_values([(0, 1)]) == [(0.01, 0.01)]
-  expect p_values([(0, 1), (1, 0), (0, 1)]) == List.filled(3, (0.01, 0.03))
+  expect p_values(test_noise(pairs: [(0, 1)])) == [(0.01, 0.01)]
+  expect p_values(test_noise(pairs: [(0, 1), (1, 0), (0, 1)])) == List.filled(3, (0.01, 0.03))
 }
 
 test "a bad test is refused by name, before any random number is drawn" {

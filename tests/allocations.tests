@@ -1,3 +1,5 @@
+// A series' groups share their Fourier tables, so more of them take little more memory.
+
 import random
 import sim
 import surrogates { Series }
