@@ -10,7 +10,8 @@ const look_alikes = 999
 const names: List<Text> = ["rain", "river", "prices"]
 const pairs = [(0, 1), (0, 2), (1, 2)]
 
-const choices: List<(Text, Keep)> = [
+// Analysts copy these, so tests/least_shifts.tests tries them too.
+pub const choices: List<(Text, Keep)> = [
   ("values alone", :seasons(1)),
   // A p-value needs every shift to be as likely, even 0.
   ("sequence", :sequence(0)),

@@ -103,7 +103,7 @@ test "an enough of (1 + count) / 20 never changes which pairs reach 0.05" (seed:
   expect verdicts(test_echoes(count, enough, seed)) == verdicts(test_echoes(count, none, seed))
 }
 
-test "a smaller enough can lose a relation" {
+test "too small an enough can lose a relation" {
   (enough, size, p) = each<(Int?, Int, F64)>((none, 99, 0.05), (5, 99, 0.05), (1, 5, 1.0 / 3.0))
   series = Series.new([tenths, [2.0, 3.0, 1.0, 8.0, 4.0, 6.0, 5.0, 7.0]])
   var rng = random.new(12)
