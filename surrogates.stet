@@ -107,7 +107,6 @@ pub fn make(series: Series, keep: Keep, count: Size, edit rng: Rng) -> Batch fai
     }
 
     surrogates.push(make_one(series, groups, keep, edit rng))
-    proof scramblings_add_up(keep, series.length, old rng, made * groups.size, groups.size)
   }
 
   Batch { surrogates, warnings: bad_joins(series) }

@@ -50,7 +50,6 @@ fn score_surrogates(
     decreases count - made
 
     surrogate = make_one(series, groups, keep, edit rng)
-    proof scramblings_add_up(keep, series.length, old rng, made * groups.size, groups.size)
     for at, channel in surrogate.channels {
       qualities[at] = quality.including(qualities[at], channel.mismatch, channel.change)
     }

@@ -56,6 +56,15 @@ fn next_surrogate(series: Series, keep: Keep, before: Rng) -> Surrogate {
 
 // The random numbers that are left once `count` surrogates have been made or skipped.
 pub spec fn rng_after(series: Series, keep: Keep, start: Rng, count: Int) -> Rng {
+  // Each surrogate draws on from where the one before it stopped.
+  claim if count >= 1 {
+    before = rng_after_scramblings(keep, series.length, start, (count - 1) * series.groups.size)
+    identical(result, rng_after_scramblings(keep, series.length, before, series.groups.size))
+  } by {
+    groups = series.groups.size
+    scramblings_add_up(keep, series.length, start, (count - 1) * groups, groups)
+  }
+
   rng_after_scramblings(keep, series.length, start, count * series.groups.size)
 }
 
