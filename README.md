@@ -186,6 +186,7 @@ These rules hold for every call that doesn't panic. They don't show that a metho
   their random numbers, and a count of 0 takes only the memory that the warnings need.
 - Unrelated records seldom look related without their trend and seasons. That's tried at lags -6 to 6,
   with the first example's method on six shapes of record, and with `:rhythms` on bell-shaped noise.
+- In a test of your own, `:sequence(0)` seldom gives a false alarm, even in a short record.
 - The first example prints what's shown, and the likenesses above are about right. The times and
   percentages on this page were measured once.
 

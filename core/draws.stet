@@ -6,19 +6,12 @@
 //
 // The `skip_` functions draw the numbers, and do none of the other work. The `rng_after_` functions
 // are only for claims, and return the random numbers that are left after some draws:
-//
-//   rng_after_scramblings      any number of scramblings, by repeating
-//     rng_after_scrambling     one scrambling, by skipping it
-//
-// `Group.scrambled` claims to draw just what `rng_after_scrambling` does. Its proof goes through a
-// common account of what the real code and the skipping both draw:
-//
-//   rng_after_shuffle          for `cycles.random_order` and `skip_order`
-//   rng_after_frequencies      for `rhythms.random_phase_shifts` and `skip_phase_shifts`, by repeating
-//     rng_after_frequency      one frequency's draw
-//
-// Callers' claims can use `surrogates.rng_after`, which is `rng_after_scramblings` for a number of
-// whole surrogates.
+// - `surrogates.rng_after` is for some whole surrogates, and counts their scramblings.
+// - `rng_after_scramblings` repeats `rng_after_scrambling`, which skips one. `Group.scrambled`
+//   claims to draw just what that does, and the next two are how that's proved.
+// - `rng_after_shuffle` is what both `cycles.random_order` and `skip_order` leave.
+// - `rng_after_frequencies` is what both `rhythms.random_phase_shifts` and `skip_phase_shifts`
+//   leave. It repeats `rng_after_frequency`.
 
 import random { Rng }
 import ./keep { Keep }
@@ -38,6 +31,7 @@ pub fn skip_surrogates(series: Series, keep: Keep, count: Int, edit rng: Rng) {
 
   // Each group would be scrambled `count` times. They go one by one, since the total may overflow.
   for done in 0..series.groups.size {
+    // Only how many scramblings have been skipped matters, and not whose they were.
     invariant identical(rng, rng_after_scramblings(keep, series.length, old rng, count * done))
 
     skip_scramblings(keep, series.length, count, edit rng)

@@ -46,6 +46,7 @@ pub fn add_scores(edit tallies: [Tally], channels: [List<F64>], lags: Lags) {
   found = peaks(channels, unfinished_pairs(tallies), lags)
   var next = 0
   for at, edit tally in tallies {
+    // Each unfinished pair before this one has taken its peak.
     invariant next == unfinished_pairs((old tallies)[..at]).size
 
     if not tally.has_enough() {
