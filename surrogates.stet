@@ -12,13 +12,13 @@ import ./core/ends
 import ./core/group { Group, Scrambled, is_kept, is_measured, share_phase_shifts }
 import ./core/iteration
 import ./core/keep as keeping
-import ./core/lags as lagging { peak_of, peaks }
+import ./core/lags as lagging { peak_of }
 import ./core/pairs as pairing { can_test, check_test, relations, reports }
 import ./core/patterns
 import ./core/quality
 import ./core/real_fourier { RealFourier }
 import ./core/series as checked
-import ./core/tally as tallying { Tally, add_scores, stop_in_time }
+import ./core/tally as tallying { Tally, add_scores, start_tallies, stop_in_time }
 
 pub type Series = checked.Series
 pub type Place = checked.Place

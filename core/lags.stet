@@ -19,13 +19,16 @@ fn Lags.count(self) -> Size { @highest - @lowest + 1 }
 // `score` is the largest absolute correlation at any lag, and `correlation` ties with it.
 pub data Peak { score: F64, lag: Int, correlation: F64 }
 
-// Returns a peak for each pair of channel numbers.
-pub fn peaks(channels: [List<F64>], pairs: [(Int, Int)], lags: Lags) -> List<Peak> {
-  claim result.size == pairs.size
-  claim every at, pair in pairs { identical(result[at], peak_of(channels, pair, lags)) }
+// Scores any pair of some channels, whether they're the data's or a surrogate's. Each channel is
+// standardized once, however many pairs it's in.
+pub type Scorer { standard: List<List<F64>>, lags: Lags }
 
-  standard = channels.map(values => standardized(values))
-  pairs.map(pair => peak(correlations(standard[pair.0], standard[pair.1], lags), lags.lowest))
+pub fn Scorer.new(channels: [List<F64>], lags: Lags) -> Scorer {
+  Scorer { standard: channels.map(values => standardized(values)), lags }
+}
+
+pub fn Scorer.peak(self, pair: (Int, Int)) -> Peak {
+  peak(correlations(@standard[pair.0], @standard[pair.1], @lags), @lags.lowest)
 }
 
 pub fn beats_or_ties(figure: F64, score: F64) -> Bool { figure >= score - tie_margin }
@@ -36,9 +39,8 @@ fn standardized(values: [F64]) -> List<F64> { Scale.of(values).standardized(valu
 // 0, and then the positive one.
 fn peak(figures: [F64], lowest_lag: Int) -> Peak {
   score = figures.map(figure => figure.abs()).max() else panic("there's at least one lag")
-  tied = List
-    .filled_by(figures.size, at => at)
-    .into_filtered(at => beats_or_ties(figures[at].abs(), score))
+  tied =
+    List.filled_by(figures.size, at => at).filter(at => beats_or_ties(figures[at].abs(), score))
   best = tied.min_by(at => ((lowest_lag + at).abs(), -at)) else panic("a score ties with itself")
   Peak { score, lag: lowest_lag + best, correlation: figures[best] }
 }

@@ -3,6 +3,11 @@ import random
 const early: List<F64> = [1.0, -1.0, 0.0, 0.0, 0.0, 0.0]
 const late: List<F64> = [0.0, 0.0, -1.0, 1.0, 0.0, 0.0]
 
+fn peaks(channels: [List<F64>], pairs: [(Int, Int)], lags: Lags) -> List<Peak> {
+  scorer = Scorer.new(channels, lags)
+  pairs.map(pair => scorer.peak(pair))
+}
+
 fn Peak.is_at(self, lag: Int, correlation: F64) -> Bool {
   @lag == lag
     and @correlation.is_near(correlation, 1e-12)

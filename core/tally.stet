@@ -1,6 +1,6 @@
 // Collects one pair's surrogate scores, until enough of them have done as well as the data.
 
-import ./lags { Lags, Peak, beats_or_ties, peak_of, peaks }
+import ./lags { Lags, Peak, Scorer, beats_or_ties, peak_of }
 import ./p_values { PValue }
 
 pub type Tally {
@@ -14,7 +14,25 @@ pub type Tally {
   claim @as_good == count_as_good(@scores, @observed) and @as_good <= @enough
   claim are_all_needed(@scores, @observed, @enough)
 
-pub fn Tally.new(pair: (Int, Int), observed: Peak, enough: Int) -> Tally {
+// Scores the data's channels, and starts a tally for each pair.
+pub fn start_tallies(
+  channels: [List<F64>],
+  pairs: [(Int, Int)],
+  lags: Lags,
+  enough: Int,
+) -> List<Tally> {
+  proved require enough >= 1
+
+  claim result.size == pairs.size
+  claim every at, pair in pairs {
+    identical(result[at].observed, peak_of(channels, pair, lags))
+  }
+
+  scorer = Scorer.new(channels, lags)
+  pairs.map(pair => Tally.new(pair, scorer.peak(pair), enough))
+}
+
+fn Tally.new(pair: (Int, Int), observed: Peak, enough: Int) -> Tally {
   proved require enough >= 1
 
   Tally { pair, observed, enough }
@@ -43,21 +61,10 @@ pub fn add_scores(edit tallies: [Tally], channels: [List<F64>], lags: Lags) {
       }
   }
 
-  found = peaks(channels, unfinished_pairs(tallies), lags)
-  var next = 0
-  for at, edit tally in tallies {
-    // Each unfinished pair before this one has taken its peak.
-    invariant next == unfinished_pairs((old tallies)[..at]).size
-
-    if not tally.has_enough() {
-      tally.add(found[next].score)
-      next += 1
-    }
+  scorer = Scorer.new(channels, lags)
+  for edit tally in tallies {
+    if not tally.has_enough() { tally.add(scorer.peak(tally.pair).score) }
   }
-}
-
-fn unfinished_pairs(tallies: [Tally]) -> List<(Int, Int)> {
-  tallies.filter_map(tally => if tally.has_enough() { none } else { tally.pair })
 }
 
 fn Tally.add(edit self, score: F64) {

@@ -18,11 +18,9 @@ fn score_surrogates(
   proved require can_test(series, pairs, lags, keep, count, enough)
 
   groups = groups_of(series)
-  observed = peaks(series.channels, pairs, lags)
 
   // No pair can have `count` surrogates do as well before it has used them all.
-  var tallies =
-    List.filled_by(pairs.size, at => Tally.new(pairs[at], observed[at], enough else count))
+  var tallies = start_tallies(series.channels, pairs, lags, enough else count)
 
   // Each surrogate is dropped once it's scored, so only the scores grow with the count.
   var qualities = List.filled(series.channels.size, Quality {})
@@ -36,7 +34,7 @@ fn score_surrogates(
     // Each tally stays with its own pair, and has that pair's scores.
     invariant tallies.size == pairs.size and every at, tally in tallies {
       tally.pair == pairs[at]
-        and identical(tally.observed, observed[at])
+        and identical(tally.observed, peak_of(series.channels, pairs[at], lags))
         and tally.enough == (enough else count)
         and are_scores_of(tally.scores, pairs[at], lags, series, keep, old rng)
     }
@@ -54,15 +52,11 @@ fn score_surrogates(
       qualities[at] = quality.including(qualities[at], channel.mismatch, channel.change)
     }
 
-    add_scores(edit tallies, surrogate.into_values(), lags)
+    add_scores(edit tallies, surrogate.values(), lags)
     made += 1
   }
 
   Scored { tallies, qualities, made }
 }
 
-fn Surrogate.into_values(take self) -> List<List<F64>> {
-  claim identical(result, (old self).values())
-
-  List.filled_by(@channels.size, at => replace(edit @channels[at].values, []))
-}
+fn Surrogate.values(self) -> List<List<F64>> { @channels.map(channel => channel.values) }

@@ -41,8 +41,6 @@ spec fn Surrogate.values_of(self, members: [Int]) -> [List<F64>] {
   members.map(channel => @channels[channel].values)
 }
 
-fn Surrogate.values(self) -> List<List<F64>> { @channels.map(channel => channel.values) }
-
 // Returns the next surrogate, or one with no channels if that fails.
 fn next_surrogate(series: Series, keep: Keep, before: Rng) -> Surrogate {
   var rng = before
